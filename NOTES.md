@@ -1,0 +1,15 @@
+# Notes
+
+## Open questions about the spec
+- **What does a crash destroy?** The spec doesn't say. Here a site saves its place in the method, and its unacknowledged messages, in one step with each message that it handles. A crash loses only its timers, the messages that had arrived out of order, and all that arrives while it's down. A site that forgot its fragment would need a different method from Gallager, Humblet and Spira's.
+- **What if a site never recovers?** Nobody can tell a dead site from a slow one, so its part of the network waits for it. The command reports that part as unfinished, and doesn't build a tree around the site.
+- **Can a price be negative, or two links join the same sites?** Both are refused. With a negative price the cheapest set of links needn't be a tree, and endpoint numbers can't settle a tie between two links with the same ends.
+
+## Rules that must always hold
+1. The finished tree is exactly the cheapest one. Equal prices are settled by the lower endpoint number, and then by the higher.
+2. The chosen links never form a cycle, at any stage.
+3. A disconnected network finishes with a separate tree for each part, and no site is left out.
+4. A site acts only on its own links' prices and on what its neighbors tell it.
+5. A question that comes too early waits, and is answered once the site has caught up.
+6. A neighbor's messages are acted on once each and in order, whatever is lost, repeated, delayed or crashed.
+7. If every crashed site recovers, the run finishes. A tree that isn't finished is never shown as finished.
