@@ -1,0 +1,70 @@
+// A site that follows the method, and holds back each message until it's ready for it.
+import ./messages { Letter, Stage }
+import ./method { Action, State }
+import ./network { Link, Site }
+
+pub type Node { pub readonly state: State, pub readonly waiting: List<Letter> = [] }
+  // No message is left waiting once the site is ready for it.
+  claim every letter in @waiting { @state.stage.must_wait(letter) }
+
+// `links` are the site's own, in any order.
+pub fn Node.new(site: Site, take links: List<Link>) -> Node { Node { state: State(site, links) } }
+
+pub fn Node.is_finished(self) -> Bool { @state.stage.phase == :finished }
+
+// Waking a site that's awake does nothing.
+pub fn Node.wake(edit self) -> List<Action> {
+  var actions = List<Action>()
+  before = @state.stage
+  @state.wake(edit actions)
+  review(edit @state, edit @waiting, before, edit actions)
+  actions
+}
+
+// Each link's messages have to be received once, and in the order that they were sent.
+pub fn Node.receive(edit self, letter: Letter) -> List<Action> {
+  // A message that comes too early is kept, and has no other effect.
+  claim if (old @state).stage.must_wait(letter) {
+    result.is_empty() and @state == old @state and @waiting == old @waiting + [letter]
+  }
+
+  if @state.stage.must_wait(letter) {
+    @waiting.push(letter)
+    return []
+  }
+
+  var actions = List<Action>()
+  before = @state.stage
+  @state.handle(letter, edit actions)
+  review(edit @state, edit @waiting, before, edit actions)
+  actions
+}
+
+// Handles the waiting messages that the site has become ready for since it was at stage `before`.
+// A stage changes just a few times at each level, so even a site with many links seldom looks.
+fn review(
+  edit state: State,
+  edit waiting: List<Letter>,
+  before: Stage,
+  edit actions: List<Action>,
+) {
+  proved require every letter in waiting { before.must_wait(letter) }
+  claim every letter in waiting { state.stage.must_wait(letter) }
+
+  var may_be_ready = state.stage != before
+  while may_be_ready {
+    invariant may_be_ready or every letter in waiting { state.stage.must_wait(letter) }
+
+    may_be_ready = false
+    for letter in replace(edit waiting, []) {
+      invariant may_be_ready or every kept in waiting { state.stage.must_wait(kept) }
+
+      if state.stage.must_wait(letter) {
+        waiting.push(letter)
+      } else {
+        state.handle(letter, edit actions)
+        may_be_ready = true
+      }
+    }
+  }
+}
