@@ -1,0 +1,57 @@
+// The two ends of a stream of messages over a link that loses, repeats and reorders packets. The
+// sender numbers its messages, and repeats each until it's acknowledged. The receiver passes them
+// on in the order of their numbers.
+import ./messages { Message }
+
+pub data Frame { number: Size, message: Message }
+
+// All of this survives a crash.
+pub type Sender { pub readonly acknowledged: Size = 0, pub readonly pending: List<Message> = [] }
+
+pub fn Sender.new() -> Sender { Sender {} }
+
+// Returns the message's position among the pending ones.
+pub fn Sender.push(edit self, message: Message) -> Size {
+  @pending.push(message)
+  @pending.size - 1
+}
+
+pub fn Sender.frame(self, position: Size) -> Frame {
+  Frame { number: @acknowledged + position, message: @pending[position] }
+}
+
+// The receiver has passed on the first `count` messages. That may be old news.
+pub fn Sender.acknowledge(edit self, count: Size) {
+  if count <= @acknowledged { return }
+  @pending.remove_range(0, count - @acknowledged)
+  @acknowledged = count
+}
+
+// `delivered` survives a crash. `early` holds the frames that overtook another, and doesn't.
+pub type Receiver {
+  pub readonly delivered: Size = 0,
+  pub readonly early: Map<Size, Message> = Map(),
+}
+
+pub fn Receiver.new() -> Receiver { Receiver {} }
+
+// Returns the messages that are next in order, now that this frame has come.
+pub fn Receiver.accept(edit self, frame: Frame) -> List<Message> {
+  if frame.number < @delivered { return [] }
+  if frame.number > @delivered {
+    @early[frame.number] = frame.message
+    return []
+  }
+
+  var ready: List<Message> = [frame.message]
+  @delivered += 1
+  while @early.swap_remove(@delivered) is some(message) {
+    ready.push(message)
+    @delivered += 1
+  }
+
+  ready
+}
+
+// Early frames haven't been acknowledged, so their sender will repeat them.
+pub fn Receiver.crash(edit self) { @early.clear() }
