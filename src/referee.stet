@@ -1,0 +1,37 @@
+// Watches a run with the whole map in hand, and stops the program if a site ever makes a wrong
+// choice. Nothing that it knows reaches a site.
+import ./forest { Forest, forest_of }
+import ./network { Link, Network }
+
+pub type Referee { pub readonly cheapest: Forest, allowed: Set<Link>, chosen: Set<Link> = Set() }
+  claim every link in @allowed { @cheapest.links.has(link) }
+  claim every link in @chosen { @cheapest.links.has(link) }
+
+pub fn Referee.new(map: Network) -> Referee {
+  claim result.cheapest.links == forest_of(map.links)
+
+  cheapest = forest.cheapest(map)
+  Referee { cheapest, allowed: Set.of(cheapest.links) }
+}
+
+pub fn Referee.witness_choice(edit self, link: Link) {
+  if not @allowed.has(link) { panic("a site chose a link that isn't in the cheapest tree") }
+  _ = @chosen.add(link)
+}
+
+// The links that were chosen, cheapest first. `is_finished` says which sites think that they're
+// done.
+pub fn Referee.final_links(self, is_finished: [Bool]) -> List<Link> {
+  claim result == @cheapest.links.filter(link => @chosen.has(link))
+  claim every link in @cheapest.links {
+    if is_finished[link.low] or is_finished[link.high] { result.has(link) }
+  }
+
+  for link in @cheapest.links {
+    if (is_finished[link.low] or is_finished[link.high]) and not @chosen.has(link) {
+      panic("a site finished before its tree was complete")
+    }
+  }
+
+  @cheapest.links.filter(link => @chosen.has(link))
+}
