@@ -1,0 +1,114 @@
+// Carries the sites' messages over simulated links, which lose, repeat and delay packets at random,
+// and runs the timers that make a sender try again.
+import random
+import ./agenda { Agenda, Time }
+import ./channel { Channel, Ticket }
+import ./messages { Edge, Letter, Message }
+import ./network { Network, Site }
+
+// No number of retries could get through a loss of 100%.
+pub type Loss = Int where 0 <= it <= 99
+pub type Percent = Int where 0 <= it <= 100
+pub type Delay = Int where it >= 1
+pub data Conditions { loss: Loss, duplication: Percent, max_delay: Delay, seed: Int }
+
+pub data Traffic { messages: Int = 0, retries: Int = 0, lost: Int = 0, duplicated: Int = 0 }
+
+// One direction of a link. `edge` is what the receiving site calls that link.
+type Lane { from: Site, to: Site, edge: Edge, channel: Channel = Channel(), retry_at: Time? = none }
+
+// Each link's two lanes are next to each other.
+type LaneId = Size
+
+pub type Event = land(LaneId, Ticket) | retry(LaneId)
+
+// Messages that have reached a site, in the order that they were sent.
+pub data Delivery { site: Site, letters: List<Letter> }
+
+pub type Transport {
+  conditions: Conditions,
+  rng: random.Rng,
+  agenda: Agenda<Event>,
+  lanes: List<Lane>,
+  outgoing: List<List<LaneId>>,  // for each site, by edge
+  pub readonly traffic: Traffic = Traffic {},
+}
+
+pub fn Transport.new(map: Network, conditions: Conditions) -> Transport {
+  var lanes = List<Lane>(), outgoing = List.filled(map.site_count(), List<LaneId>())
+
+  // The links come cheapest first, which is also how each site numbers its edges.
+  for link in map.links {
+    lanes.push(Lane { from: link.low, to: link.high, edge: outgoing[link.high].size })
+    lanes.push(Lane { from: link.high, to: link.low, edge: outgoing[link.low].size })
+    outgoing[link.low].push(lanes.size - 2)
+    outgoing[link.high].push(lanes.size - 1)
+  }
+
+  Transport { conditions, rng: random.new(conditions.seed), agenda: Agenda.new(), lanes, outgoing }
+}
+
+pub fn Transport.now(self) -> Time { @agenda.now }
+
+pub fn Transport.send(edit self, from: Site, edge: Edge, message: Message) {
+  lane = @outgoing[from][edge]
+  position = @lanes[lane].channel.send(message)
+  @traffic.messages += 1
+  @transmit(lane, channel => channel.launch_frame(position))
+  @start_timer(lane)
+}
+
+// Runs the clock until some site gets a message. Returns none once nothing more can happen.
+pub fn Transport.next_delivery(edit self) -> Delivery? {
+  while @agenda.advance() is some(event) {
+    match event {
+      :land(lane, ticket) => if @land(lane, ticket) is some(delivery) { return delivery }
+      :retry(lane) => if @lanes[lane].retry_at == @now() { @retry(lane) }
+    }
+  }
+
+  none
+}
+
+// Puts a packet on the link, which may carry it once, twice or not at all.
+fn Transport.transmit(edit self, lane: LaneId, launch: fn(edit Channel) -> Ticket) {
+  if @rng.below(100) < @conditions.loss {
+    @traffic.lost += 1
+    return
+  }
+
+  copies = if @rng.below(100) < @conditions.duplication { 2 } else { 1 }
+  @traffic.duplicated += copies - 1
+  for _ in 0..copies {
+    ticket = launch(edit @lanes[lane].channel)
+    delay = 1 + @rng.below(@conditions.max_delay)
+    @agenda.add(@now() + delay, :land(lane, ticket))
+  }
+}
+
+fn Transport.land(edit self, lane: LaneId, ticket: Ticket) -> Delivery? {
+  is_frame = @lanes[lane].channel.in_flight[ticket] is :frame(_)
+  delivered = @lanes[lane].channel.land(ticket)
+
+  // Even a repeat is acknowledged, since the first acknowledgment may have been lost.
+  if is_frame { @transmit(lane, channel => channel.launch_acknowledgment()) }
+  if delivered.is_empty() { return none }
+  edge = @lanes[lane].edge
+  Delivery { site: @lanes[lane].to, letters: delivered.map(message => Letter { edge, message }) }
+}
+
+// The timer outlasts the slowest round trip, so nothing is sent again unless a packet went missing.
+fn Transport.start_timer(edit self, lane: LaneId) {
+  time = @now() + 2 * i128(@conditions.max_delay) + 1
+  @lanes[lane].retry_at = time
+  @agenda.add(time, :retry(lane))
+}
+
+fn Transport.retry(edit self, lane: LaneId) {
+  @lanes[lane].retry_at = none
+  pending = @lanes[lane].channel.sender.pending.size
+  if pending == 0 { return }
+  for position in 0..pending { @transmit(lane, channel => channel.launch_frame(position)) }
+  @traffic.retries += pending
+  @start_timer(lane)
+}
