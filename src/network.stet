@@ -17,6 +17,10 @@ pub fn Link.is_cheaper_than(self, other: Link) -> Bool {
   @high < other.high
 }
 
+pub fn Link.other_end(self, site: Site) -> Site {
+  if site == @low { @high } else { @low }
+}
+
 pub type Network { pub readonly numbers: List<SiteNumber>, pub readonly links: List<Link> }
   claim every link in @links { link.high < @numbers.size }
 

@@ -1,0 +1,113 @@
+// Runs a node at each site of a network until nothing more can happen.
+import ./agenda { Time }
+import ./forest { forest_of }
+import ./messages { Fragment, Letter }
+import ./method { Action }
+import ./network { Link, Network, Site }
+import ./node { Node }
+import ./referee { Referee }
+import ./transport { Conditions, Traffic, Transport }
+
+pub type Milestone =
+  | merge(core: Link, level: Size)
+  | join(Link, newcomer: Site, level: Size, host: Fragment)
+
+pub data Entry { time: Time, milestone: Milestone }
+
+pub data Outcome {
+  history: List<Entry>,
+  links: List<Link>,         // those that the sites chose, cheapest first
+  parts: List<Site>,         // for each site, the lowest one in its part of the network
+  finished_at: List<Time?>,  // for each site, when it learned that its tree was complete
+  traffic: Traffic,
+  early_questions: Int,
+}
+
+type World {
+  nodes: List<Node>,
+  transport: Transport,
+  finished_at: List<Time?>,
+  history: List<Entry> = [],
+  early_questions: Int = 0,
+}
+
+pub fn run(map: Network, conditions: Conditions) -> Outcome {
+  // Only links of the cheapest forest are chosen, and all of those at a site that has finished.
+  claim every link in result.links { forest_of(map.links).has(link) }
+  claim result.finished_at.size == map.site_count()
+  claim every link in forest_of(map.links) {
+    if result.finished_at[link.low] is not none { result.links.has(link) }
+  }
+
+  var world = World(map, conditions), judge = Referee(map)
+  for site in 0..map.site_count() { world.wake(site, edit judge) }
+  while world.transport.next_delivery() is some(delivery) {
+    for letter in delivery.letters { world.deliver(delivery.site, letter, edit judge) }
+  }
+
+  is_finished = world.finished_at.map(time => time is not none)
+  if is_finished.has(false) { panic("the sites stopped before they had finished") }
+  Outcome {
+    history: world.history,
+    links: judge.final_links(is_finished),
+    parts: judge.cheapest.parts,
+    finished_at: world.finished_at,
+    traffic: world.transport.traffic,
+    early_questions: world.early_questions,
+  }
+}
+
+// Makes a node for each site, and gives it only its own links.
+pub fn nodes_for(map: Network) -> List<Node> {
+  var own_links = List.filled(map.site_count(), List<Link>())
+  for link in map.links {
+    own_links[link.low].push(link)
+    own_links[link.high].push(link)
+  }
+
+  List.filled_by(map.site_count(), site => Node(site, own_links[site]))
+}
+
+fn World.new(map: Network, conditions: Conditions) -> World {
+  World {
+    nodes: nodes_for(map),
+    transport: Transport(map, conditions),
+    finished_at: List.filled(map.site_count(), none),
+  }
+}
+
+fn World.wake(edit self, site: Site, edit judge: Referee) {
+  actions = @nodes[site].wake()
+  @perform(site, actions, edit judge)
+}
+
+fn World.deliver(edit self, site: Site, letter: Letter, edit judge: Referee) {
+  if letter.message is :question(_) and @nodes[site].state.stage.must_wait(letter) {
+    @early_questions += 1
+  }
+
+  actions = @nodes[site].receive(letter)
+  @perform(site, actions, edit judge)
+}
+
+fn World.perform(edit self, site: Site, actions: [Action], edit judge: Referee) {
+  for action in actions {
+    match action {
+      :send(edge, message) => @transport.send(site, edge, message)
+      :choose(edge) => judge.witness_choice(@nodes[site].state.links[edge])
+      :merge(edge, level) => @record(:merge(@nodes[site].state.links[edge], level))
+      :absorb(edge, level, host) => {
+        link = @nodes[site].state.links[edge]
+        @record(:join(link, link.other_end(site), level, host))
+      }
+    }
+  }
+
+  if @nodes[site].is_finished() and @finished_at[site] is none {
+    @finished_at[site] = @transport.now()
+  }
+}
+
+fn World.record(edit self, milestone: Milestone) {
+  @history.push(Entry { time: @transport.now(), milestone })
+}

@@ -1,0 +1,49 @@
+import random
+import ./prices
+import ./samples { model_forest, random_network, rank }
+
+const rough = Conditions { loss: 30, duplication: 20, max_delay: 20, seed: 1 }
+
+fn expect_cheapest(map: Network, outcome: Outcome) {
+  expect outcome.finished_at.all(time => time is not none)
+  expect outcome.links == model_forest(map.site_count(), map.links)
+
+  // Each link of the tree comes from exactly one merge or join.
+  announced = outcome.history.filter_map(entry => match entry.milestone {
+    :merge(link, _) | :join(link, _, _, _) => some(link)
+  })
+
+  expect announced.sorted_by(link => rank(link)) == outcome.links
+
+  // The paper's bound is 5 N log N + 2 E messages, and telling everyone the end takes N more.
+  var levels = 0
+  while 1 << levels < map.site_count() { levels += 1 }
+  expect outcome.traffic.messages <= (5 * levels + 1) * map.site_count() + 2 * map.links.size
+}
+
+test "the sites build the model's forest" (seed: Int) {
+  var rng = random.new(seed)
+  map = random_network(edit rng, 24)
+  expect_cheapest(map, run(map, Conditions { ..rough, seed }))
+}
+
+test "the sites build the model's forest, however bad the links" (conditions: Conditions) {
+  var rng = random.new(conditions.seed)
+  map = random_network(edit rng, 4)
+  expect_cheapest(map, run(map, conditions))
+}
+
+test "equal prices are settled by endpoint numbers" {
+  square = prices.parse("2 3 1\n0 3 1\n1 2 1\n0 1 1")
+  ends = run(square, rough).links.map(link => (link.low, link.high))
+  expect ends == [(0, 1), (0, 3), (1, 2)]
+}
+
+test "each part of a disconnected network gets its own tree" {
+  map = prices.parse("0 2 4\n1 3 2\n3 5 9\n1 5 3\n4")
+  outcome = run(map, rough)
+  expect_cheapest(map, outcome)
+  expect outcome.parts == [0, 1, 0, 1, 4, 1]
+}
+
+test "an empty network has nothing to do" { expect run(prices.parse(""), rough).links == [] }
