@@ -1,0 +1,71 @@
+// Words the outcome of a run for the operator.
+import ./network { Link, Network, Site }
+import ./simulation { Milestone, Outcome }
+
+// One connected part of the network, and the links that were chosen in it.
+data Part { sites: List<Site> = [], links: List<Link> = [] }
+
+// The sections are the history, each part's tree, and the totals.
+pub fn describe(map: Network, outcome: Outcome) -> Text {
+  var text = ""
+  for entry in outcome.history {
+    text.add("tick {entry.time}: {describe_milestone(map, entry.milestone)}\n")
+  }
+
+  if not outcome.history.is_empty() { text.add("\n") }
+  for part in parts_of(outcome) { text.add("{describe_part(map, outcome, part)}\n") }
+  text.add("total cost {cost(outcome.links)}\n")
+  text.add("{describe_traffic(outcome)}\n")
+  text
+}
+
+fn name(map: Network, link: Link) -> Text { "{map.numbers[link.low]}-{map.numbers[link.high]}" }
+
+fn describe_milestone(map: Network, milestone: Milestone) -> Text {
+  match milestone {
+    :merge(core, level) => "merge over {name(map, core)}: two level {level - 1} fragments"
+      + " become level {level} fragment {name(map, core)}"
+    :join(link, newcomer, level, host) => {
+      core = host.core else panic("a host is above level 0, so it has a core")
+      "join over {name(map, link)}: site {map.numbers[newcomer]}'s level {level} fragment"
+        + " joins level {host.level} fragment {name(map, core)}"
+    }
+  }
+}
+
+// In order of their lowest sites.
+fn parts_of(outcome: Outcome) -> List<Part> {
+  var parts = Map<Site, Part>()
+  for site, lowest in outcome.parts { parts.get_or_insert(lowest, Part {}).sites.push(site) }
+  for link in outcome.links { parts[outcome.parts[link.low]].links.push(link) }
+  parts.values()
+}
+
+fn describe_part(map: Network, outcome: Outcome, part: Part) -> Text {
+  times = part.sites.filter_map(site => outcome.finished_at[site])
+  last = times.max() else panic("a part has a site")
+  var text = "tree of {list_sites(map, part.sites)}, finished at tick {last}\n"
+  for link in part.links { text.add("  link {name(map, link)}, price {link.price}\n") }
+  text.add("  cost {cost(part.links)}\n")
+  text
+}
+
+fn list_sites(map: Network, sites: [Site]) -> Text {
+  numbers = sites.map(site => "{map.numbers[site]}").join(" ")
+  if sites.size == 1 { "site {numbers}" } else { "sites {numbers}" }
+}
+
+// Prices can add up to more than an Int holds.
+fn cost(links: [Link]) -> i128 {
+  claim result == links.sum(link => link.price)
+
+  var total: i128 = 0
+  for link in links { total += link.price }
+  total
+}
+
+fn describe_traffic(outcome: Outcome) -> Text {
+  traffic = outcome.traffic
+  "messages {traffic.messages}, early questions {outcome.early_questions},"
+    + " retries {traffic.retries}, packets lost {traffic.lost}, duplicated {traffic.duplicated}"
+}
