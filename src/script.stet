@@ -1,0 +1,42 @@
+// Reads a crash and recovery script. A line is `TICK crash SITE` or `TICK recover SITE`.
+import ./input { BadLine, whole_number }
+import ./network { Network, Site, find_site }
+
+pub type Change = crash | recover
+pub type Tick = Int where it >= 0
+pub data Incident { tick: Tick, change: Change, site: Site }
+
+// Returns the incidents in order of time. Those at the same tick keep the order of their lines.
+pub fn parse(text: Str, map: Network) -> List<Incident> {
+  var lines = List<(Int, Incident)>()
+  input.each_line(text, (line_number, words) => {
+    lines.push((line_number, parse_incident(words, map, line_number)))
+  })
+
+  lines.sort_by(((_, incident)) => incident.tick)
+  var is_down = List.filled(map.site_count(), false)
+  for (line_number, incident) in lines {
+    goes_down = incident.change == :crash
+    if is_down[incident.site] == goes_down {
+      state = if goes_down { "down" } else { "up" }
+      reason = "site {map.numbers[incident.site]} is already {state} at tick {incident.tick}"
+      fail BadLine { line_number, reason }
+    }
+
+    is_down[incident.site] = goes_down
+  }
+
+  lines.map(((_, incident)) => incident)
+}
+
+fn parse_incident(words: [Str], map: Network, line_number: Int) -> Incident {
+  misshapen = BadLine { line_number, reason: "expected TICK crash SITE, or TICK recover SITE" }
+  [tick_word, change_word, site_word] = words else fail misshapen
+  change = Change.from_name(change_word) else fail misshapen
+  tick = whole_number(tick_word, "a tick", line_number)
+  number = whole_number(site_word, "a site", line_number)
+  site = find_site(map.numbers, number)
+    else fail BadLine { line_number, reason: "site {number} isn't in the price list" }
+
+  Incident { tick, change, site }
+}
