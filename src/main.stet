@@ -1,4 +1,4 @@
-// backbone PRICES
+// backbone PRICES [SCRIPT]
 //
 // Simulates a network's sites as they find its cheapest backbone, and prints what they did.
 import cli
@@ -7,12 +7,14 @@ import system { Path }
 import ./input { BadLine }
 import ./prices
 import ./report
+import ./script
 import ./simulation
 import ./transport { Conditions, Delay, Loss, Percent }
 
 // Finds the cheapest links that connect every site, by simulating sites that know only their own.
 data Options {
   prices: cli.File,        // a line for each link, as SITE SITE PRICE, or for a lone SITE
+  script: cli.File?,       // lines of TICK crash SITE, and TICK recover SITE
   loss: Loss = 10,         // how many packets in 100 are lost, up to 99
   duplicate: Percent = 5,  // how many packets in 100 arrive twice
   delay: Delay = 10,       // a packet takes from 1 tick to this many
@@ -21,6 +23,7 @@ data Options {
 
 Options is cli.Cli {
   prices as "PRICES",
+  script as "SCRIPT",
   loss as "--loss PERCENT",
   duplicate as "--duplicate PERCENT",
   delay as "--delay TICKS"
@@ -37,6 +40,12 @@ fn load<T: Owned>(path: Path, parse: fn(Str) -> T fails BadLine) -> T {
 
 fn run(options: Options) -> u8 {
   map = load(options.prices.path(), text => prices.parse(text))
+  incidents = if options.script is some(file) {
+    load(file.path(), text => script.parse(text, map))
+  } else {
+    []
+  }
+
   conditions = Conditions {
     loss: options.loss,
     duplication: options.duplicate,
@@ -44,12 +53,12 @@ fn run(options: Options) -> u8 {
     seed: options.seed,
   }
 
-  outcome = simulation.run(map, conditions)
+  outcome = simulation.run(map, incidents, conditions)
   io.with_stdout(add => add(report.describe(map, outcome))) catch e {
     return io.report(101, "backbone: the output is incomplete: {e}")
   }
 
-  0
+  if outcome.is_finished() { 0 } else { 1 }
 }
 
 fn main() -> u8 {

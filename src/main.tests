@@ -36,6 +36,52 @@ test "prints the merges, each part's links and the total cost" with scenarios {
   })
 }
 
+test "a site that's down from the start catches up when it recovers" with scenarios {
+  expected = """
+    tick 0: site 1 crashes
+    tick 100: site 1 recovers
+    tick 105: merge over 1-2: two level 0 fragments become level 1 fragment 1-2
+
+    tree of sites 1 2, finished at tick 107
+      link 1-2, price 3
+      cost 3
+
+    total cost 3
+    messages 6, early questions 0, retries 2, packets lost 1, duplicated 0
+
+    """
+
+  with_prices("1 2 3", () => {
+    write_file("script", "0 crash 1\n100 recover 1")
+    expect run_command("prices script {perfect}") == CommandResult { stdout: expected }
+  })
+}
+
+test "a site that never recovers leaves its part unfinished" with scenarios {
+  expected = """
+    tick 0: site 1 crashes
+    tick 1: merge over 3-4: two level 0 fragments become level 1 fragment 3-4
+
+    unfinished part of sites 1 2, with site 1 down
+      link 1-2, price 3
+      cost so far 3
+
+    tree of sites 3 4, finished at tick 3
+      link 3-4, price 5
+      cost 5
+
+    unfinished, with a cost so far of 8
+    messages 7, early questions 0, retries 0, packets lost 1, duplicated 0
+
+    """
+
+  with_prices("1 2 3\n3 4 5", () => {
+    write_file("script", "0 crash 1")
+    expect run_command("prices script {perfect}")
+      == CommandResult { exit_code: 1, stdout: expected }
+  })
+}
+
 test "the printed links and total are the model's" (seed: Int) with scenarios {
   var rng = random.new(seed)
   map = random_network(edit rng, 12)
@@ -78,6 +124,8 @@ test "wrong input is refused" with scenarios {
     expect run_command("prices") == refused("prices:2: site 2 can't be linked to itself")
     expect run_command("missing") == refused("missing: no such file or folder")
     write_file("prices", "1 2 3")
+    write_file("script", "\n5 crash 7")
+    expect run_command("prices script") == refused("script:2: site 7 isn't in the price list")
     for option in ["--loss 100", "--duplicate 101", "--delay 0"] {
       expect run_command("prices {option}").exit_code == 2
     }

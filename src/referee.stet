@@ -35,3 +35,15 @@ pub fn Referee.final_links(self, is_finished: [Bool]) -> List<Link> {
 
   @cheapest.links.filter(link => @chosen.has(link))
 }
+
+// Once nothing more can happen, a site may be unfinished only if one in its part is down.
+pub fn Referee.check_stalls(self, is_finished: [Bool], is_down: [Bool]) {
+  var is_held_up = List.filled(@cheapest.parts.size, false)
+  for site, part in @cheapest.parts {
+    if is_down[site] { is_held_up[part] = true }
+  }
+
+  for site, part in @cheapest.parts {
+    if not is_finished[site] and not is_held_up[part] { panic("a site stalled for no reason") }
+  }
+}

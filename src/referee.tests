@@ -32,3 +32,11 @@ test "the referee stops a wrong link, and a site that finishes too soon" {
   expect verdict([third], [false; 4]) is none
   expect verdict([second], [true; 4]) is none
 }
+
+test "only a site that's down in the same part excuses a stall" {
+  sim.allow_panics(1)
+  is_finished = [true, false, true, true]
+  triangle().check_stalls(is_finished, [false, false, true, false])
+  expect tasks.isolated(() => triangle()
+    .check_stalls(is_finished, [false, false, false, true])) fails tasks.StopReport { .. }
+}

@@ -14,7 +14,8 @@ pub fn describe(map: Network, outcome: Outcome) -> Text {
 
   if not outcome.history.is_empty() { text.add("\n") }
   for part in parts_of(outcome) { text.add("{describe_part(map, outcome, part)}\n") }
-  text.add("total cost {cost(outcome.links)}\n")
+  total = if outcome.is_finished() { "total cost" } else { "unfinished, with a cost so far of" }
+  text.add("{total} {cost(outcome.links)}\n")
   text.add("{describe_traffic(outcome)}\n")
   text
 }
@@ -30,6 +31,8 @@ fn describe_milestone(map: Network, milestone: Milestone) -> Text {
       "join over {name(map, link)}: site {map.numbers[newcomer]}'s level {level} fragment"
         + " joins level {host.level} fragment {name(map, core)}"
     }
+    :crash(site) => "site {map.numbers[site]} crashes"
+    :recovery(site) => "site {map.numbers[site]} recovers"
   }
 }
 
@@ -43,10 +46,18 @@ fn parts_of(outcome: Outcome) -> List<Part> {
 
 fn describe_part(map: Network, outcome: Outcome, part: Part) -> Text {
   times = part.sites.filter_map(site => outcome.finished_at[site])
-  last = times.max() else panic("a part has a site")
-  var text = "tree of {list_sites(map, part.sites)}, finished at tick {last}\n"
+  is_finished = times.size == part.sites.size
+  var text = if is_finished {
+    last = times.max() else panic("a part has a site")
+    "tree of {list_sites(map, part.sites)}, finished at tick {last}\n"
+  } else {
+    down = part.sites.filter(site => outcome.is_down[site])
+    "unfinished part of {list_sites(map, part.sites)}, with {list_sites(map, down)} down\n"
+  }
+
   for link in part.links { text.add("  link {name(map, link)}, price {link.price}\n") }
-  text.add("  cost {cost(part.links)}\n")
+  label = if is_finished { "cost" } else { "cost so far" }
+  text.add("  {label} {cost(part.links)}\n")
   text
 }
 

@@ -6,11 +6,14 @@ import ./method { Action }
 import ./network { Link, Network, Site }
 import ./node { Node }
 import ./referee { Referee }
+import ./script { Incident }
 import ./transport { Conditions, Traffic, Transport }
 
 pub type Milestone =
   | merge(core: Link, level: Size)
   | join(Link, newcomer: Site, level: Size, host: Fragment)
+  | crash(Site)
+  | recovery(Site)
 
 pub data Entry { time: Time, milestone: Milestone }
 
@@ -19,9 +22,12 @@ pub data Outcome {
   links: List<Link>,         // those that the sites chose, cheapest first
   parts: List<Site>,         // for each site, the lowest one in its part of the network
   finished_at: List<Time?>,  // for each site, when it learned that its tree was complete
+  is_down: List<Bool>,       // for each site, whether the script left it down
   traffic: Traffic,
   early_questions: Int,
 }
+
+pub fn Outcome.is_finished(self) -> Bool { @finished_at.all(time => time is not none) }
 
 type World {
   nodes: List<Node>,
@@ -31,7 +37,7 @@ type World {
   early_questions: Int = 0,
 }
 
-pub fn run(map: Network, conditions: Conditions) -> Outcome {
+pub fn run(map: Network, incidents: [Incident], conditions: Conditions) -> Outcome {
   // Only links of the cheapest forest are chosen, and all of those at a site that has finished.
   claim every link in result.links { forest_of(map.links).has(link) }
   claim result.finished_at.size == map.site_count()
@@ -39,19 +45,27 @@ pub fn run(map: Network, conditions: Conditions) -> Outcome {
     if result.finished_at[link.low] is not none { result.links.has(link) }
   }
 
-  var world = World(map, conditions), judge = Referee(map)
-  for site in 0..map.site_count() { world.wake(site, edit judge) }
-  while world.transport.next_delivery() is some(delivery) {
-    for letter in delivery.letters { world.deliver(delivery.site, letter, edit judge) }
+  var world = World(map, incidents, conditions), judge = Referee(map)
+  while world.transport.next_news() is some(news) {
+    match news {
+      :started(site) => world.wake(site, edit judge)
+      :crashed(site) => world.record(:crash(site))
+      :recovered(site) => {
+        world.record(:recovery(site))
+        world.wake(site, edit judge)  // It may have been down from the start.
+      }
+      :delivered(site, letters) => for letter in letters { world.deliver(site, letter, edit judge) }
+    }
   }
 
   is_finished = world.finished_at.map(time => time is not none)
-  if is_finished.has(false) { panic("the sites stopped before they had finished") }
+  judge.check_stalls(is_finished, world.transport.is_down)
   Outcome {
     history: world.history,
     links: judge.final_links(is_finished),
     parts: judge.cheapest.parts,
     finished_at: world.finished_at,
+    is_down: world.transport.is_down,
     traffic: world.transport.traffic,
     early_questions: world.early_questions,
   }
@@ -68,10 +82,10 @@ pub fn nodes_for(map: Network) -> List<Node> {
   List.filled_by(map.site_count(), site => Node(site, own_links[site]))
 }
 
-fn World.new(map: Network, conditions: Conditions) -> World {
+fn World.new(map: Network, incidents: [Incident], conditions: Conditions) -> World {
   World {
     nodes: nodes_for(map),
-    transport: Transport(map, conditions),
+    transport: Transport(map, incidents, conditions),
     finished_at: List.filled(map.site_count(), none),
   }
 }

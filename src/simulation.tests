@@ -1,5 +1,6 @@
 import random
 import ./prices
+import ./script
 import ./samples { model_forest, random_network, rank }
 
 const rough = Conditions { loss: 30, duplication: 20, max_delay: 20, seed: 1 }
@@ -11,6 +12,7 @@ fn expect_cheapest(map: Network, outcome: Outcome) {
   // Each link of the tree comes from exactly one merge or join.
   announced = outcome.history.filter_map(entry => match entry.milestone {
     :merge(link, _) | :join(link, _, _, _) => some(link)
+    :crash(_) | :recovery(_) => none
   })
 
   expect announced.sorted_by(link => rank(link)) == outcome.links
@@ -24,26 +26,69 @@ fn expect_cheapest(map: Network, outcome: Outcome) {
 test "the sites build the model's forest" (seed: Int) {
   var rng = random.new(seed)
   map = random_network(edit rng, 24)
-  expect_cheapest(map, run(map, Conditions { ..rough, seed }))
+  expect_cheapest(map, run(map, [], Conditions { ..rough, seed }))
 }
 
 test "the sites build the model's forest, however bad the links" (conditions: Conditions) {
   var rng = random.new(conditions.seed)
   map = random_network(edit rng, 4)
-  expect_cheapest(map, run(map, conditions))
+  expect_cheapest(map, run(map, [], conditions))
 }
 
 test "equal prices are settled by endpoint numbers" {
   square = prices.parse("2 3 1\n0 3 1\n1 2 1\n0 1 1")
-  ends = run(square, rough).links.map(link => (link.low, link.high))
+  ends = run(square, [], rough).links.map(link => (link.low, link.high))
   expect ends == [(0, 1), (0, 3), (1, 2)]
 }
 
 test "each part of a disconnected network gets its own tree" {
   map = prices.parse("0 2 4\n1 3 2\n3 5 9\n1 5 3\n4")
-  outcome = run(map, rough)
+  outcome = run(map, [], rough)
   expect_cheapest(map, outcome)
   expect outcome.parts == [0, 1, 0, 1, 4, 1]
 }
 
-test "an empty network has nothing to do" { expect run(prices.parse(""), rough).links == [] }
+test "an empty network has nothing to do" { expect run(prices.parse(""), [], rough).links == [] }
+
+// Each site goes down up to three times, and always comes back.
+fn random_outages(edit rng: random.Rng, map: Network) -> List<Incident> {
+  var incidents = List<Incident>()
+  for site in 0..map.site_count() {
+    var tick = 0
+    for _ in 0..rng.below(4) {
+      for change in script.Change.all {
+        tick += rng.below([2, 50, 600][rng.below(3)])
+        incidents.push(Incident { tick, change, site })
+      }
+    }
+  }
+
+  incidents.sorted_by(incident => incident.tick)
+}
+
+test "crashes change nothing about the forest, if every site recovers" (seed: Int) {
+  var rng = random.new(seed)
+  map = random_network(edit rng, 16)
+  incidents = random_outages(edit rng, map)
+  expect_cheapest(map, run(map, incidents, Conditions { ..rough, seed }))
+}
+
+test "a site that stays down holds up only its own part" (seed: Int, tick: u8) {
+  var rng = random.new(seed)
+  map = random_network(edit rng, 12)
+  victim = rng.below(map.site_count())
+  incidents = [Incident { tick, change: :crash, site: victim }]
+  outcome = run(map, incidents, Conditions { ..rough, seed })
+  model = model_forest(map.site_count(), map.links)
+  expect outcome.links.all(link => model.has(link))
+  for site, part in outcome.parts {
+    expect part == outcome.parts[victim] or outcome.finished_at[site] is not none
+  }
+}
+
+test "an outage may last as long as a script can say" {
+  map = prices.parse("0 1 1\n1 2 2")
+  outcome = run(map, script.parse("0 crash 1\n9223372036854775807 recover 1", map), rough)
+  expect_cheapest(map, outcome)
+  expect outcome.finished_at.all(time => time is some(tick) and tick > Int.max_value())
+}

@@ -1,10 +1,11 @@
 // Carries the sites' messages over simulated links, which lose, repeat and delay packets at random,
-// and runs the timers that make a sender try again.
+// runs the timers that make a sender try again, and takes sites down and up as the script says.
 import random
 import ./agenda { Agenda, Time }
 import ./channel { Channel, Ticket }
 import ./messages { Edge, Letter, Message }
 import ./network { Network, Site }
+import ./script { Incident }
 
 // No number of retries could get through a loss of 100%.
 pub type Loss = Int where 0 <= it <= 99
@@ -20,10 +21,16 @@ type Lane { from: Site, to: Site, edge: Edge, channel: Channel = Channel(), retr
 // Each link's two lanes are next to each other.
 type LaneId = Size
 
-pub type Event = land(LaneId, Ticket) | retry(LaneId)
+fn opposite(lane: LaneId) -> LaneId { lane ^ 1 }
 
-// Messages that have reached a site, in the order that they were sent.
-pub data Delivery { site: Site, letters: List<Letter> }
+type Event = start(Site) | incident(Incident) | land(LaneId, Ticket) | retry(LaneId)
+
+// Something that has happened at a site.
+pub type News =
+  | started(Site)
+  | crashed(Site)
+  | recovered(Site)
+  | delivered(Site, List<Letter>)  // in the order that they were sent
 
 pub type Transport {
   conditions: Conditions,
@@ -31,10 +38,11 @@ pub type Transport {
   agenda: Agenda<Event>,
   lanes: List<Lane>,
   outgoing: List<List<LaneId>>,  // for each site, by edge
+  pub readonly is_down: List<Bool>,
   pub readonly traffic: Traffic = Traffic {},
 }
 
-pub fn Transport.new(map: Network, conditions: Conditions) -> Transport {
+pub fn Transport.new(map: Network, incidents: [Incident], conditions: Conditions) -> Transport {
   var lanes = List<Lane>(), outgoing = List.filled(map.site_count(), List<LaneId>())
 
   // The links come cheapest first, which is also how each site numbers its edges.
@@ -45,7 +53,13 @@ pub fn Transport.new(map: Network, conditions: Conditions) -> Transport {
     outgoing[link.high].push(lanes.size - 1)
   }
 
-  Transport { conditions, rng: random.new(conditions.seed), agenda: Agenda.new(), lanes, outgoing }
+  // The script is added first, so it acts before anything else at the same tick.
+  var agenda = Agenda.new<Event>()
+  for incident in incidents { agenda.add(incident.tick, :incident(incident)) }
+  for site in 0..map.site_count() { agenda.add(0, :start(site)) }
+
+  is_down = List.filled(map.site_count(), false)
+  Transport { conditions, rng: random.new(conditions.seed), agenda, lanes, outgoing, is_down }
 }
 
 pub fn Transport.now(self) -> Time { @agenda.now }
@@ -58,11 +72,16 @@ pub fn Transport.send(edit self, from: Site, edge: Edge, message: Message) {
   @start_timer(lane)
 }
 
-// Runs the clock until some site gets a message. Returns none once nothing more can happen.
-pub fn Transport.next_delivery(edit self) -> Delivery? {
+// Runs the clock until something happens at a site. Returns none once nothing more can happen.
+pub fn Transport.next_news(edit self) -> News? {
   while @agenda.advance() is some(event) {
     match event {
-      :land(lane, ticket) => if @land(lane, ticket) is some(delivery) { return delivery }
+      :start(site) => if not @is_down[site] { return :started(site) }
+      :incident(incident) => return match incident.change {
+        :crash => @crash(incident.site)
+        :recover => @recover(incident.site)
+      }
+      :land(lane, ticket) => if @land(lane, ticket) is some(news) { return news }
       :retry(lane) => if @lanes[lane].retry_at == @now() { @retry(lane) }
     }
   }
@@ -86,15 +105,22 @@ fn Transport.transmit(edit self, lane: LaneId, launch: fn(edit Channel) -> Ticke
   }
 }
 
-fn Transport.land(edit self, lane: LaneId, ticket: Ticket) -> Delivery? {
+fn Transport.land(edit self, lane: LaneId, ticket: Ticket) -> News? {
   is_frame = @lanes[lane].channel.in_flight[ticket] is :frame(_)
+  site = if is_frame { @lanes[lane].to } else { @lanes[lane].from }
+  if @is_down[site] {
+    @lanes[lane].channel.lose(ticket)
+    @traffic.lost += 1
+    return none
+  }
+
   delivered = @lanes[lane].channel.land(ticket)
 
   // Even a repeat is acknowledged, since the first acknowledgment may have been lost.
   if is_frame { @transmit(lane, channel => channel.launch_acknowledgment()) }
   if delivered.is_empty() { return none }
   edge = @lanes[lane].edge
-  Delivery { site: @lanes[lane].to, letters: delivered.map(message => Letter { edge, message }) }
+  :delivered(site, delivered.map(message => Letter { edge, message }))
 }
 
 // The timer outlasts the slowest round trip, so nothing is sent again unless a packet went missing.
@@ -108,7 +134,33 @@ fn Transport.retry(edit self, lane: LaneId) {
   @lanes[lane].retry_at = none
   pending = @lanes[lane].channel.sender.pending.size
   if pending == 0 { return }
+
+  // A real sender would go on trying a site that's down. Those tries would come to nothing, so the
+  // simulation skips them, and `recover` starts the timer again. That makes a long outage cost no
+  // more to run than a short one, and lets a run end if the site never comes back.
+  if @is_down[@lanes[lane].to] { return }
   for position in 0..pending { @transmit(lane, channel => channel.launch_frame(position)) }
   @traffic.retries += pending
   @start_timer(lane)
+}
+
+fn Transport.crash(edit self, site: Site) -> News {
+  @is_down[site] = true
+  for lane in copy @outgoing[site] {
+    @lanes[lane].retry_at = none
+    @lanes[opposite(lane)].channel.crash_receiver()
+  }
+
+  :crashed(site)
+}
+
+fn Transport.recover(edit self, site: Site) -> News {
+  @is_down[site] = false
+  for lane in copy @outgoing[site] {
+    @retry(lane)
+    back = opposite(lane)
+    if not @is_down[@lanes[back].from] and @lanes[back].retry_at is none { @start_timer(back) }
+  }
+
+  :recovered(site)
 }
