@@ -1,6 +1,7 @@
 // Runs a node at each site of a network until nothing more can happen.
 import ./agenda { Time }
 import ./forest { forest_of }
+import ./forest_proofs { has_no_cycle, never_has_a_cycle }
 import ./messages { Fragment, Letter }
 import ./method { Action }
 import ./network { Link, Network, Site }
@@ -44,6 +45,8 @@ pub fn run(map: Network, incidents: [Incident], conditions: Conditions) -> Outco
   claim every link in forest_of(map.links) {
     if result.finished_at[link.low] is not none { result.links.has(link) }
   }
+
+  claim has_no_cycle(result.links) by { never_has_a_cycle(map.links, result.links) }
 
   var world = World(map, incidents, conditions), judge = Referee(map)
   while world.transport.next_news() is some(news) {

@@ -1,0 +1,168 @@
+// Why `forest_of` is the right answer: it connects all that can be connected, has no cycle, and
+// costs no more than any other choice of links.
+import ./forest { forest_of, part_of, spans }
+import ./network { Link }
+
+// Whether `others` connects the ends of each of these links.
+pub spec fn spans_all(others: [Link], links: [Link]) -> Bool {
+  every link in links { spans(others, link) }
+}
+
+// A link is on a cycle if its ends are still connected without it.
+pub spec fn has_no_cycle(links: [Link]) -> Bool {
+  every link in links { not spans(links.filter(other => other != link), link) }
+}
+
+// The forest connects the ends of every link, and so each part of the network gets a tree.
+pub proof fn connects_each_part(links: [Link]) {
+  claim spans_all(forest_of(links), links)
+
+  prove every link in links { spans(forest_of(links), link) } by {
+    spans_itself(links)
+    same_parts(links, link.low)
+    same_parts(links, link.high)
+  }
+}
+
+// However many of the forest's links have been chosen so far, they have no cycle.
+pub proof fn never_has_a_cycle(links: [Link], chosen: [Link]) {
+  require every link in chosen { forest_of(links).has(link) }
+  claim has_no_cycle(chosen)
+
+  prove every link in chosen { not spans(chosen.filter(other => other != link), link) } by {
+    is_needed(links, chosen.filter(other => other != link), link)
+  }
+}
+
+proof fn settled(links: [Link], site: Int) {
+  claim part_of(links, part_of(links, site)) == part_of(links, site)
+
+  if links.last() is some(last) {
+    before = links[..links.size - 1]
+    settled(before, site)
+    settled(before, last.low)
+    settled(before, last.high)
+  }
+}
+
+proof fn spans_itself(links: [Link]) {
+  claim spans_all(links, links)
+
+  if not links.is_empty() { spans_itself(links[..links.size - 1]) }
+}
+
+// Whatever `links` connects, so does anything that spans them all.
+proof fn covered(links: [Link], others: [Link], site: Int) {
+  require spans_all(others, links)
+  claim part_of(others, part_of(links, site)) == part_of(others, site)
+
+  if links.last() is some(last) {
+    before = links[..links.size - 1]
+    covered(before, others, site)
+    covered(before, others, last.low)
+    covered(before, others, last.high)
+  }
+}
+
+proof fn same_parts(links: [Link], site: Int) {
+  claim part_of(forest_of(links), site) == part_of(links, site)
+
+  if links.last() is some(last) {
+    before = links[..links.size - 1]
+    same_parts(before, site)
+    same_parts(before, last.low)
+    same_parts(before, last.high)
+  }
+}
+
+// The number of parts that `links` leaves among the sites below `size`.
+spec fn part_count(links: [Link], size: Int) -> Int {
+  range_list(0, size).count(site => part_of(links, site) == site)
+}
+
+spec fn fits(links: [Link], size: Int) -> Bool {
+  every link in links { link.high < size }
+}
+
+// Another link joins two parts into one, unless its ends are connected already.
+proof fn one_more(links: [Link], link: Link, size: Int) {
+  require link.high < size
+  claim part_count(links + [link], size)
+    == part_count(links, size) - if spans(links, link) { 0 } else { 1 }
+
+  settled(links, link.low)
+  settled(links, link.high)
+  merged = max(part_of(links, link.low), part_of(links, link.high))
+  count_differs_at(
+    range_list(0, size),
+    merged,
+    site => part_of(links, site) == site,
+    site => part_of(links + [link], site) == site,
+  )
+}
+
+proof fn fewer_parts(links: [Link], others: [Link], size: Int) {
+  require spans_all(others, links)
+  claim part_count(others, size) <= part_count(links, size)
+
+  prove every site in 0..size {
+    if part_of(others, site) == site { part_of(links, site) == site }
+  } by {
+    covered(links, others, site)
+  }
+}
+
+// No link takes away more than one part.
+proof fn many_more(links: [Link], more: [Link], size: Int) {
+  require fits(more, size)
+  claim part_count(links + more, size) >= part_count(links, size) - more.size
+
+  if more.last() is some(last) {
+    before = more[..more.size - 1]
+    many_more(links, before, size)
+    one_more(links + before, last, size)
+    prove links + more == links + before + [last]
+  }
+}
+
+proof fn forest_size(links: [Link], size: Int) {
+  require fits(links, size)
+  claim forest_of(links).size == part_count([], size) - part_count(links, size)
+
+  if links.last() is some(last) {
+    before = links[..links.size - 1]
+    forest_size(before, size)
+    one_more(before, last, size)
+    prove links == before + [last]
+  }
+}
+
+// If the forest's other links connected this one's ends, fewer links would do the forest's job.
+proof fn is_needed(links: [Link], others: [Link], link: Link) {
+  require forest_of(links).has(link)
+  require every other in others { other != link and forest_of(links).has(other) }
+  claim not spans(others, link)
+
+  if spans(others, link) {
+    size = bound(links)
+    tree = forest_of(links)
+    rest = tree.filter(other => other != link)
+    spans_itself(rest)
+    covered(others, rest, link.low)
+    covered(others, rest, link.high)
+    prove spans_all(rest, tree)
+    connects_each_part(links)
+    fewer_parts(tree, rest, size)
+    fewer_parts(links, tree, size)
+    many_more([], rest, size)
+    forest_size(links, size)
+    prove rest.size < tree.size
+  }
+}
+
+spec fn bound(links: [Link]) -> Int {
+  claim fits(links, result)
+
+  last = links.last() else return 0
+  max(bound(links[..links.size - 1]), last.high + 1)
+}
