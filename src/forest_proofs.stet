@@ -1,7 +1,7 @@
 // Why `forest_of` is the right answer: it connects all that can be connected, has no cycle, and
 // costs no more than any other choice of links.
 import ./forest { forest_of, part_of, spans }
-import ./network { Link }
+import ./network { Link, Network }
 
 // Whether `others` connects the ends of each of these links.
 pub spec fn spans_all(others: [Link], links: [Link]) -> Bool {
@@ -32,6 +32,29 @@ pub proof fn never_has_a_cycle(links: [Link], chosen: [Link]) {
   prove every link in chosen { not spans(chosen.filter(other => other != link), link) } by {
     is_needed(links, chosen.filter(other => other != link), link)
   }
+}
+
+// No other choice of the network's links connects as much for less.
+pub proof fn is_cheapest(map: Network, rival: [Link]) {
+  require spans_all(rival, map.links), every link in rival { map.links.has(link) }
+  claim forest_of(map.links).sum(link => link.price) <= rival.sum(link => link.price)
+
+  cheapest_up_to(map.links, rival, map.site_count(), Int.max_value())
+}
+
+// A link is left out exactly if there's a way around it, over links that each have a lower price,
+// or the same price and lower endpoints. That leaves only one possible forest.
+pub proof fn settles_ties(map: Network, link: Link) {
+  require map.links.has(link)
+  claim forest_of(map.links).has(link)
+    == not spans(map.links.filter(other => comes_before(other, link)), link)
+
+  kept_if_needed(map.links, link)
+}
+
+pub spec fn comes_before(a: Link, b: Link) -> Bool {
+  a.price < b.price
+    or (a.price == b.price and (a.low < b.low or (a.low == b.low and a.high < b.high)))
 }
 
 proof fn settled(links: [Link], site: Int) {
@@ -165,4 +188,84 @@ spec fn bound(links: [Link]) -> Int {
 
   last = links.last() else return 0
   max(bound(links[..links.size - 1]), last.high + 1)
+}
+
+spec fn in_order(links: [Link]) -> Bool {
+  every later in 0..links.size {
+    every earlier in 0..later { not comes_before(links[later], links[earlier]) }
+  }
+}
+
+proof fn kept_if_needed(links: [Link], link: Link) {
+  require in_order(links), links.has(link)
+  claim forest_of(links).has(link)
+    == not spans(links.filter(other => comes_before(other, link)), link)
+
+  before = links[..links.size - 1]
+  if before.has(link) {
+    kept_if_needed(before, link)
+    spans_itself(before)
+  } else {
+    prove before.filter(other => comes_before(other, link)) == before
+    prove links.filter(other => comes_before(other, link)) == before
+  }
+}
+
+// The forest has one link above `price` for each gap that the links up to that price leave.
+proof fn dear_links(links: [Link], size: Int, price: Int) {
+  require in_order(links), fits(links, size)
+  claim forest_of(links).count(link => link.price > price)
+    == part_count(links.filter(link => link.price <= price), size) - part_count(links, size)
+
+  if links.last() is some(last) {
+    before = links[..links.size - 1]
+    if last.price <= price {
+      prove every link in links { link.price <= price }
+      prove links.filter(link => link.price <= price) == links
+    } else {
+      dear_links(before, size, price)
+      one_more(before, last, size)
+      prove links == before + [last]
+    }
+  }
+}
+
+// A rival has to close the same gaps, so it has at least as many links above that price.
+proof fn fewest_dear_links(links: [Link], rival: [Link], size: Int, price: Int) {
+  require in_order(links), fits(links, size)
+  require spans_all(rival, links), every link in rival { links.has(link) }
+  claim forest_of(links).count(link => link.price > price)
+    <= rival.count(link => link.price > price)
+
+  cheap = links.filter(link => link.price <= price)
+  dear = rival.filter(link => link.price > price)
+  dear_links(links, size, price)
+  many_more(cheap, dear, size)
+  spans_itself(cheap + dear)
+  prove every link in rival { (cheap + dear).has(link) }
+  fewer_parts(rival, cheap + dear, size)
+  fewer_parts(links, rival, size)
+}
+
+// The total if no price could be more than `cap`. Raising the cap by one adds one for each link
+// that's above it, so comparing those counts compares the totals.
+spec fn capped_cost(links: [Link], cap: Int) -> Int { links.sum(link => min(link.price, cap)) }
+
+proof fn raised_cap(links: [Link], cap: Int) {
+  claim capped_cost(links, cap + 1)
+    == capped_cost(links, cap) + links.count(link => link.price > cap)
+}
+
+proof fn cheapest_up_to(links: [Link], rival: [Link], size: Int, cap: Int) {
+  require in_order(links), fits(links, size), cap >= 0
+  require spans_all(rival, links), every link in rival { links.has(link) }
+  claim capped_cost(forest_of(links), cap) <= capped_cost(rival, cap)
+  decreases cap
+
+  if cap > 0 {
+    cheapest_up_to(links, rival, size, cap - 1)
+    fewest_dear_links(links, rival, size, cap - 1)
+    raised_cap(forest_of(links), cap - 1)
+    raised_cap(rival, cap - 1)
+  }
 }

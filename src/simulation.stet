@@ -46,6 +46,7 @@ pub fn run(map: Network, incidents: [Incident], conditions: Conditions) -> Outco
     if result.finished_at[link.low] is not none { result.links.has(link) }
   }
 
+  claim if result.is_finished() { result.links == forest_of(map.links) }
   claim has_no_cycle(result.links) by { never_has_a_cycle(map.links, result.links) }
 
   var world = World(map, incidents, conditions), judge = Referee(map)
