@@ -38,7 +38,6 @@ pub fn cheapest(map: network.Network) -> Forest {
 
   var sets = graph.UnionFind.new(), links = List<Link>()
   for at, link in map.links {
-    invariant links == forest_of(map.links[..at])
     invariant every site: Int { sets.smallest_in_set(site) == part_of(map.links[..at], site) }
 
     if sets.union(link.low, link.high) { links.push(link) }

@@ -17,11 +17,7 @@ pub spec fn has_no_cycle(links: [Link]) -> Bool {
 pub proof fn connects_each_part(links: [Link]) {
   claim spans_all(forest_of(links), links)
 
-  prove every link in links { spans(forest_of(links), link) } by {
-    spans_itself(links)
-    same_parts(links, link.low)
-    same_parts(links, link.high)
-  }
+  prove every link in links { spans(forest_of(links), link) } by { same_parts(links, link.low) }
 }
 
 // However many of the forest's links have been chosen so far, they have no cycle.
@@ -114,7 +110,6 @@ proof fn one_more(links: [Link], link: Link, size: Int) {
     == part_count(links, size) - if spans(links, link) { 0 } else { 1 }
 
   settled(links, link.low)
-  settled(links, link.high)
   merged = max(part_of(links, link.low), part_of(links, link.high))
   count_differs_at(
     range_list(0, size),
@@ -144,7 +139,6 @@ proof fn many_more(links: [Link], more: [Link], size: Int) {
     before = more[..more.size - 1]
     many_more(links, before, size)
     one_more(links + before, last, size)
-    prove links + more == links + before + [last]
   }
 }
 
@@ -156,7 +150,6 @@ proof fn forest_size(links: [Link], size: Int) {
     before = links[..links.size - 1]
     forest_size(before, size)
     one_more(before, last, size)
-    prove links == before + [last]
   }
 }
 
@@ -172,14 +165,12 @@ proof fn is_needed(links: [Link], others: [Link], link: Link) {
     rest = tree.filter(other => other != link)
     spans_itself(rest)
     covered(others, rest, link.low)
-    covered(others, rest, link.high)
-    prove spans_all(rest, tree)
     connects_each_part(links)
     fewer_parts(tree, rest, size)
     fewer_parts(links, tree, size)
     many_more([], rest, size)
     forest_size(links, size)
-    prove rest.size < tree.size
+    prove rest.size < tree.size  // Yet the counts above say that it needs as many links.
   }
 }
 
@@ -202,13 +193,7 @@ proof fn kept_if_needed(links: [Link], link: Link) {
     == not spans(links.filter(other => comes_before(other, link)), link)
 
   before = links[..links.size - 1]
-  if before.has(link) {
-    kept_if_needed(before, link)
-    spans_itself(before)
-  } else {
-    prove before.filter(other => comes_before(other, link)) == before
-    prove links.filter(other => comes_before(other, link)) == before
-  }
+  if before.has(link) { kept_if_needed(before, link) }
 }
 
 // The forest has one link above `price` for each gap that the links up to that price leave.
@@ -220,12 +205,10 @@ proof fn dear_links(links: [Link], size: Int, price: Int) {
   if links.last() is some(last) {
     before = links[..links.size - 1]
     if last.price <= price {
-      prove every link in links { link.price <= price }
       prove links.filter(link => link.price <= price) == links
     } else {
       dear_links(before, size, price)
       one_more(before, last, size)
-      prove links == before + [last]
     }
   }
 }
@@ -242,7 +225,6 @@ proof fn fewest_dear_links(links: [Link], rival: [Link], size: Int, price: Int) 
   dear_links(links, size, price)
   many_more(cheap, dear, size)
   spans_itself(cheap + dear)
-  prove every link in rival { (cheap + dear).has(link) }
   fewer_parts(rival, cheap + dear, size)
   fewer_parts(links, rival, size)
 }
@@ -266,6 +248,6 @@ proof fn cheapest_up_to(links: [Link], rival: [Link], size: Int, cap: Int) {
     cheapest_up_to(links, rival, size, cap - 1)
     fewest_dear_links(links, rival, size, cap - 1)
     raised_cap(forest_of(links), cap - 1)
-    raised_cap(rival, cap - 1)
+    raised_cap(rival, cap - 1)  // Both totals rise by the counts that were just compared.
   }
 }

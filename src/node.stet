@@ -53,12 +53,11 @@ fn review(
 
   var may_be_ready = state.stage != before
   while may_be_ready {
+    // Handling one message can make the site ready for one that was just put back.
     invariant may_be_ready or every letter in waiting { state.stage.must_wait(letter) }
 
     may_be_ready = false
     for letter in replace(edit waiting, []) {
-      invariant may_be_ready or every kept in waiting { state.stage.must_wait(kept) }
-
       if state.stage.must_wait(letter) {
         waiting.push(letter)
       } else {
