@@ -15,7 +15,7 @@ import ./transport { Conditions, Delay, Loss, Percent }
 data Options {
   prices: cli.File,        // a line for each link, as SITE SITE PRICE, or for a lone SITE
   script: cli.File?,       // lines of TICK crash SITE, and TICK recover SITE
-  loss: Loss = 10,         // how many packets in 100 are lost, up to 99
+  loss: Loss = 10,         // how many packets in 100 are lost
   duplicate: Percent = 5,  // how many packets in 100 arrive twice
   delay: Delay = 10,       // a packet takes from 1 tick to this many
   seed: Int = 1,           // the same seed gives the same run

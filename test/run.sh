@@ -22,6 +22,10 @@ printf '1 2 3\n2 3 4\n1 3 8\n' > prices
 expect_exit 0 "$PROGRAM" prices
 expect_text out 'total cost 7'
 
+printf '0 crash 2\n' > script
+expect_exit 1 "$PROGRAM" prices script
+expect_text out 'with site 2 down'
+
 expect_exit 2 "$PROGRAM" missing
 expect_text err 'no such file or folder'
 

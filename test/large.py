@@ -1,0 +1,59 @@
+#!/usr/bin/env python3
+"""Runs the built program on large networks, with crashes, and compares its links with Prim's."""
+import heapq
+import os
+import random
+import re
+import subprocess
+from collections import defaultdict
+
+
+def prim(links):
+    at_site = defaultdict(list)
+    for link in links:
+        at_site[link[1]].append(link)
+        at_site[link[2]].append(link)
+    reached, chosen = set(), []
+    for start in at_site:
+        if start in reached:
+            continue
+        reached.add(start)
+        frontier = sorted(at_site[start])
+        while frontier:
+            link = heapq.heappop(frontier)
+            for site in link[1:]:
+                if site not in reached:
+                    reached.add(site)
+                    chosen.append(link)
+                    for onward in at_site[site]:
+                        heapq.heappush(frontier, onward)
+    return sorted(chosen)
+
+
+def check(name, links):
+    with open("prices", "w") as file:
+        file.writelines(f"{low} {high} {price}\n" for price, low, high in links)
+    sites = sorted({site for link in links for site in link[1:]})
+    with open("script", "w") as file:
+        for site in random.sample(sites, len(sites) // 10):
+            tick = random.randrange(2000)
+            file.write(f"{tick} crash {site}\n{tick + random.randrange(500)} recover {site}\n")
+    command = [os.environ["PROGRAM"], "prices", "script"]
+    output = subprocess.run(command, stdout=subprocess.PIPE, text=True, check=True).stdout
+    printed = re.findall(r"^  link (\d+)-(\d+), price (\d+)$", output, re.M)
+    expected = prim(links)
+    assert sorted((int(price), int(low), int(high)) for low, high, price in printed) == expected, name
+    assert f"\ntotal cost {sum(link[0] for link in expected)}\n" in output, name
+
+
+def scattered(site_count, link_count):
+    pairs = {tuple(sorted(random.sample(range(site_count), 2))) for _ in range(link_count)}
+    return [(random.randrange(50), low, high) for low, high in sorted(pairs)]
+
+
+random.seed(1)
+check("sparse, in many parts", scattered(40_000, 30_000))
+check("scattered", scattered(20_000, 100_000))
+check("complete, with equal prices", [(1, low, high) for high in range(400) for low in range(high)])
+check("one hub", [(site % 7, 0, site) for site in range(1, 50_000)])
+check("one long chain of joins", [(site, site, site + 1) for site in range(50_000)])
