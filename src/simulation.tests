@@ -30,6 +30,7 @@ test "the sites build the model's forest" (seed: Int) {
 }
 
 test "the sites build the model's forest, however bad the links" (conditions: Conditions) {
+  set_time_limit(120s)  // At a loss of 99%, a round trip takes ten thousand tries.
   var rng = random.new(conditions.seed)
   map = random_network(edit rng, 4)
   expect_cheapest(map, run(map, [], conditions))

@@ -21,6 +21,7 @@ fn expect_all_delivered(edit transport: Transport) {
 }
 
 test "messages arrive once and in order, however bad the link" (conditions: Conditions) {
+  set_time_limit(120s)  // At a loss of 99%, a round trip takes ten thousand tries.
   var transport = sending(conditions)
   expect_all_delivered(edit transport)
 }
