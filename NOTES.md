@@ -11,5 +11,18 @@
 3. A disconnected network finishes with a separate tree for each part, and no site is left out.
 4. A site acts only on its own links' prices and on what its neighbors tell it.
 5. A question that comes too early waits, and is answered once the site has caught up.
-6. A neighbor's messages are acted on once each and in order, whatever is lost, repeated, delayed or crashed.
+6. A neighbor's messages are received once each and in order, whatever is lost, repeated, delayed or crashed.
 7. If every crashed site recovers, the run finishes. A tree that isn't finished is never shown as finished.
+
+## Other rules
+- Every site starts at tick 0, or when it first recovers if it's down then.
+- A script's lines may be in any order. Those for the same tick act in the order that they're written, and before anything else at that tick.
+- A script is refused if it names an unknown site, crashes one that's down or recovers one that's up. A price list is refused if it links a site to itself.
+- Packets that a site sent before it crashed still arrive.
+- A sender repeats all of its unacknowledged messages when the slowest round trip has passed since it last sent on that link, and as soon as it recovers.
+- Retries toward a site that's down aren't simulated or counted. They resume after it recovers.
+- A part is finished only when every one of its sites has heard so, even if all its links were chosen earlier.
+- An unfinished part lists each link that either end has chosen.
+- Parts are printed in order of their lowest site, and each one's links cheapest first. A fragment is named after the link over which its halves merged.
+- The last line's `messages` counts the method's messages once each, while its packets include retries and acknowledgments.
+- A loss of 100% is refused, since no run could finish.
