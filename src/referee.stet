@@ -15,6 +15,9 @@ pub fn Referee.new(map: Network) -> Referee {
 }
 
 pub fn Referee.witness_choice(edit self, link: Link) {
+  // A wrong choice is never passed over, and a right one is never left out.
+  claim @cheapest.links.has(link) and @chosen.has(link)
+
   if not @allowed.has(link) { panic("a site chose a link that isn't in the cheapest tree") }
   _ = @chosen.add(link)
 }
