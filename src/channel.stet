@@ -27,11 +27,19 @@ pub type Channel {
     }
   }
 
+  // A crash, a loss, a retry or an acknowledgment can't make a message be skipped or repeated.
+  claim every method except [send] { @sent == old @sent }
+  claim every method except [land] { @receiver.delivered == old @receiver.delivered }
+
 spec fn is_genuine(number: Int, message: Message, sent: [Message]) -> Bool {
   0 <= number < sent.size and sent[number] == message
 }
 
-pub fn Channel.new() -> Channel { Channel {} }
+pub fn Channel.new() -> Channel {
+  claim result.sent.is_empty()
+
+  Channel {}
+}
 
 // Queues a message, and returns its position among the pending ones.
 pub fn Channel.send(edit self, message: Message) -> Size {

@@ -41,6 +41,39 @@ pub type Transport {
   pub readonly is_down: List<Bool>,
   pub readonly traffic: Traffic = Traffic {},
 }
+  // Whatever the script and the timers do, only `send` changes what was sent, and only a landing
+  // changes the count delivered. `transmit` runs its caller's code, so the caller answers for it.
+  claim every method except [send, transmit] { same_sent(old @lanes, @lanes, but: none) }
+  claim every method except [next_news, land, transmit] {
+    same_delivered(old @lanes, @lanes, but: none)
+  }
+
+spec fn same_sent(was: [Lane], now: [Lane], but: Int?) -> Bool {
+  now.size == was.size
+    and every id, lane in now { id == but or lane.channel.sent == was[id].channel.sent }
+}
+
+spec fn same_delivered(was: [Lane], now: [Lane], but: Int?) -> Bool {
+  now.size == was.size
+    and every id, lane in now { id == but or lane.delivered() == was[id].delivered() }
+}
+
+spec fn Lane.delivered(self) -> Int { @channel.receiver.delivered }
+
+// Whether the news has exactly the messages that have just been counted as delivered, in order, and
+// is addressed to the far end of their lane.
+spec fn accounts_for(news: News?, was: [Lane], now: [Lane]) -> Bool {
+  some(:delivered(site, letters)) = news else return same_delivered(was, now, but: none)
+  any id, lane in now {
+    same_delivered(was, now, but: id)
+      and site == lane.to
+      and lane.delivered() == was[id].delivered() + letters.size
+      and every at, letter in letters {
+        letter.edge == lane.edge
+          and lane.channel.sent.get(was[id].delivered() + at) == letter.message
+      }
+  }
+}
 
 pub fn Transport.new(map: Network, incidents: [Incident], conditions: Conditions) -> Transport {
   var lanes = List<Lane>(), outgoing = List.filled(map.site_count(), List<LaneId>())
@@ -65,6 +98,10 @@ pub fn Transport.new(map: Network, incidents: [Incident], conditions: Conditions
 pub fn Transport.now(self) -> Time { @agenda.now }
 
 pub fn Transport.send(edit self, from: Site, edge: Edge, message: Message) {
+  spec id = (old @outgoing)[from][edge]
+  claim same_sent(old @lanes, @lanes, but: id)
+  claim @lanes[id].channel.sent == (old @lanes)[id].channel.sent + [message]
+
   lane = @outgoing[from][edge]
   position = @lanes[lane].channel.send(message)
   @traffic.messages += 1
@@ -74,6 +111,8 @@ pub fn Transport.send(edit self, from: Site, edge: Edge, message: Message) {
 
 // Runs the clock until something happens at a site. Returns none once nothing more can happen.
 pub fn Transport.next_news(edit self) -> News? {
+  claim accounts_for(result, old @lanes, @lanes)
+
   while @agenda.advance() is some(event) {
     match event {
       :start(site) => if not @is_down[site] { return :started(site) }
@@ -106,6 +145,8 @@ fn Transport.transmit(edit self, lane: LaneId, launch: fn(edit Channel) -> Ticke
 }
 
 fn Transport.land(edit self, lane: LaneId, ticket: Ticket) -> News? {
+  claim accounts_for(result, old @lanes, @lanes)
+
   is_frame = @lanes[lane].channel.in_flight[ticket] is :frame(_)
   site = if is_frame { @lanes[lane].to } else { @lanes[lane].from }
   if @is_down[site] {
