@@ -1,7 +1,7 @@
 // Why `forest_of` is the right answer: it connects all that can be connected, has no cycle, and
 // costs no more than any other choice of links.
 import ./forest { forest_of, part_of, spans }
-import ./network { Link, Network }
+import ./network { Link, Network, comes_before, in_order }
 
 // Whether `others` connects the ends of each of these links.
 pub spec fn spans_all(others: [Link], links: [Link]) -> Bool {
@@ -46,11 +46,6 @@ pub proof fn settles_ties(map: Network, link: Link) {
     == not spans(map.links.filter(other => comes_before(other, link)), link)
 
   kept_if_needed(map.links, link)
-}
-
-pub spec fn comes_before(a: Link, b: Link) -> Bool {
-  a.price < b.price
-    or (a.price == b.price and (a.low < b.low or (a.low == b.low and a.high < b.high)))
 }
 
 proof fn settled(links: [Link], site: Int) {
@@ -179,12 +174,6 @@ spec fn bound(links: [Link]) -> Int {
 
   last = links.last() else return 0
   max(bound(links[..links.size - 1]), last.high + 1)
-}
-
-spec fn in_order(links: [Link]) -> Bool {
-  every later in 0..links.size {
-    every earlier in 0..later { not comes_before(links[later], links[earlier]) }
-  }
 }
 
 proof fn kept_if_needed(links: [Link], link: Link) {

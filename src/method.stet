@@ -1,7 +1,7 @@
 // One site's part in the method of Gallager, Humblet and Spira (1983): what it does with each
 // message that it's ready for. It knows nothing of the network but its own links.
 import ./messages { Edge, Fragment, Letter, Message, Stage }
-import ./network { Link, Site }
+import ./network { Link, Site, comes_before, in_order }
 
 // What a site asks the world to do, or tells it about.
 pub type Action =
@@ -16,7 +16,7 @@ pub type Mark = untested | chosen | rejected
 data WayOut { link: Link, edge: Edge }
 
 pub type State {
-  site: Site,
+  pub readonly site: Site,
   pub readonly links: List<Link>,
   pub readonly marks: List<Mark>,
   pub readonly stage: Stage,
@@ -25,8 +25,18 @@ pub type State {
   reports_due: Size = 0,
   first_untested: Size = 0,  // no link before this one is untested
 }
+  // A site holds only links of its own, cheapest first, and never gains or loses one.
+  claim every link in @links { link.low == @site or link.high == @site }
+  claim in_order(@links) and @marks.size == @links.size
+  claim every method { @site == old @site and @links == old @links }
 
 pub fn State.new(site: Site, take links: List<Link>) -> State {
+  proved require every link in links { link.low == site or link.high == site }
+  claim result.site == site and is_permutation(result.links, old links)
+  claim if in_order(old links) { result.links == old links } by {
+    permutation_sorted(result.links, old links, (a, b) => comes_before(a, b))
+  }
+
   links.sort_with((a, b) => a.is_cheaper_than(b))
   marks = List.filled(links.size, Mark.untested)
   stage = Stage { fragment: Fragment { level: 0, core: none }, phase: :asleep, parent: none }

@@ -12,9 +12,22 @@ pub data Link { price: Price, low: Site, high: Site } where low < high
 
 // Equal prices are settled by the lower endpoint, and then by the higher.
 pub fn Link.is_cheaper_than(self, other: Link) -> Bool {
+  claim result == comes_before(self, other)
+
   if @price != other.price { return @price < other.price }
   if @low != other.low { return @low < other.low }
   @high < other.high
+}
+
+pub spec fn comes_before(a: Link, b: Link) -> Bool {
+  a.price < b.price
+    or (a.price == b.price and (a.low < b.low or (a.low == b.low and a.high < b.high)))
+}
+
+pub spec fn in_order(links: [Link]) -> Bool {
+  every later in 0..links.size {
+    every earlier in 0..later { not comes_before(links[later], links[earlier]) }
+  }
 }
 
 pub fn Link.other_end(self, site: Site) -> Site {
@@ -38,6 +51,11 @@ pub fn Network.new(take numbers: List<SiteNumber>, take links: List<Link>) -> Ne
 }
 
 pub fn Network.site_count(self) -> Size { @numbers.size }
+
+// The links that have this site at one end, in the same order.
+pub spec fn links_at(links: [Link], site: Int) -> [Link] {
+  links.filter(link => link.low == site or link.high == site)
+}
 
 // Finds a site among numbers that are in rising order.
 pub fn find_site(numbers: [SiteNumber], number: SiteNumber) -> Site? {

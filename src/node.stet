@@ -6,9 +6,16 @@ import ./network { Link, Site }
 pub type Node { pub readonly state: State, pub readonly waiting: List<Letter> = [] }
   // No message is left waiting once the site is ready for it.
   claim every letter in @waiting { @state.stage.must_wait(letter) }
+  claim every method {
+    @state.site == (old @state).site and @state.links == (old @state).links
+  }
 
 // `links` are the site's own, in any order.
-pub fn Node.new(site: Site, take links: List<Link>) -> Node { Node { state: State(site, links) } }
+pub fn Node.new(site: Site, take links: List<Link>) -> Node {
+  proved require every link in links { link.low == site or link.high == site }
+
+  Node { state: State(site, links) }
+}
 
 pub fn Node.is_finished(self) -> Bool { @state.stage.phase == :finished }
 

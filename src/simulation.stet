@@ -4,7 +4,7 @@ import ./forest { forest_of }
 import ./forest_proofs { has_no_cycle, never_has_a_cycle }
 import ./messages { Fragment, Letter }
 import ./method { Action }
-import ./network { Link, Network, Site }
+import ./network { Link, Network, Site, links_at }
 import ./node { Node }
 import ./referee { Referee }
 import ./script { Incident }
@@ -75,10 +75,17 @@ pub fn run(map: Network, incidents: [Incident], conditions: Conditions) -> Outco
   }
 }
 
-// Makes a node for each site, and gives it only its own links.
 pub fn nodes_for(map: Network) -> List<Node> {
+  // Each site gets a node, with all of its own links and no others.
+  claim result.size == map.site_count()
+  claim every site, node in result {
+    node.state.site == site and node.state.links == links_at(map.links, site)
+  }
+
   var own_links = List.filled(map.site_count(), List<Link>())
-  for link in map.links {
+  for at, link in map.links {
+    invariant every site, own in own_links { own == links_at(map.links[..at], site) }
+
     own_links[link.low].push(link)
     own_links[link.high].push(link)
   }
