@@ -37,6 +37,10 @@ type World {
   history: List<Entry> = [],
   early_questions: Int = 0,
 }
+  // The nodes and the transport agree on which link each edge stands for.
+  claim every site, node in @nodes {
+    node.state.site == site and node.state.links == links_at(@transport.links, site)
+  }
 
 pub fn run(map: Network, incidents: [Incident], conditions: Conditions) -> Outcome {
   // Only links of the cheapest forest are chosen, and all of those at a site that has finished.
@@ -94,6 +98,8 @@ pub fn nodes_for(map: Network) -> List<Node> {
 }
 
 fn World.new(map: Network, incidents: [Incident], conditions: Conditions) -> World {
+  claim result.transport.links == map.links
+
   World {
     nodes: nodes_for(map),
     transport: Transport(map, incidents, conditions),

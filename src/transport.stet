@@ -4,7 +4,7 @@ import random
 import ./agenda { Agenda, Time }
 import ./channel { Channel, Ticket }
 import ./messages { Edge, Letter, Message }
-import ./network { Network, Site }
+import ./network { Link, Network, Site, links_at }
 import ./script { Incident }
 
 // No number of retries could get through a loss of 100%.
@@ -40,13 +40,30 @@ pub type Transport {
   outgoing: List<List<LaneId>>,  // for each site, by edge
   pub readonly is_down: List<Bool>,
   pub readonly traffic: Traffic = Traffic {},
+  pub readonly links: ProofOnly<List<Link>>,
 }
+  claim is_wired(@links, @lanes, @outgoing)
+  claim every method { @links == old @links }
+
   // Whatever the script and the timers do, only `send` changes what was sent, and only a landing
   // changes the count delivered. `transmit` runs its caller's code, so the caller answers for it.
   claim every method except [send, transmit] { same_sent(old @lanes, @lanes, but: none) }
   claim every method except [next_news, land, transmit] {
     same_delivered(old @lanes, @lanes, but: none)
   }
+
+// A site has a lane for each of its links. It leads to that link's other end, and arrives by the
+// edge that stands for the same link there.
+spec fn is_wired(links: [Link], lanes: [Lane], outgoing: [List<LaneId>]) -> Bool {
+  every site, ids in outgoing {
+    ids.size == links_at(links, site).size and every edge, link in links_at(links, site) {
+      lanes.get(ids[edge]) is some(lane)
+        and lane.from == site
+        and lane.to == link.low + link.high - site
+        and links_at(links, lane.to).get(lane.edge) == link
+    }
+  }
+}
 
 spec fn same_sent(was: [Lane], now: [Lane], but: Int?) -> Bool {
   now.size == was.size
@@ -76,10 +93,14 @@ spec fn accounts_for(news: News?, was: [Lane], now: [Lane]) -> Bool {
 }
 
 pub fn Transport.new(map: Network, incidents: [Incident], conditions: Conditions) -> Transport {
+  claim result.links == map.links
+
   var lanes = List<Lane>(), outgoing = List.filled(map.site_count(), List<LaneId>())
 
   // The links come cheapest first, which is also how each site numbers its edges.
-  for link in map.links {
+  for at, link in map.links {
+    invariant is_wired(map.links[..at], lanes, outgoing)
+
     lanes.push(Lane { from: link.low, to: link.high, edge: outgoing[link.high].size })
     lanes.push(Lane { from: link.high, to: link.low, edge: outgoing[link.low].size })
     outgoing[link.low].push(lanes.size - 2)
@@ -92,7 +113,8 @@ pub fn Transport.new(map: Network, incidents: [Incident], conditions: Conditions
   for site in 0..map.site_count() { agenda.add(0, :start(site)) }
 
   is_down = List.filled(map.site_count(), false)
-  Transport { conditions, rng: random.new(conditions.seed), agenda, lanes, outgoing, is_down }
+  rng = random.new(conditions.seed)
+  Transport { conditions, rng, agenda, lanes, outgoing, is_down, links: proof_only(map.links) }
 }
 
 pub fn Transport.now(self) -> Time { @agenda.now }
