@@ -3,6 +3,8 @@
 import ./messages { Edge, Fragment, Letter, Message, Stage }
 import ./network { Link, Site, comes_before, in_order }
 
+part method_rules
+
 // What a site asks the world to do, or tells it about.
 pub type Action =
   | send(Edge, Message)
@@ -30,6 +32,10 @@ pub type State {
   claim in_order(@links) and @marks.size == @links.size
   claim every method { @site == old @site and @links == old @links }
 
+  // A site's level never falls. That rests on the check in `enter`.
+  claim every method { @stage.fragment.level >= old @stage.fragment.level }
+  claim every method { keeps_marks(old @marks, @marks) }
+
 pub fn State.new(site: Site, take links: List<Link>) -> State {
   proved require every link in links { link.low == site or link.high == site }
   claim result.site == site and is_permutation(result.links, old links)
@@ -45,12 +51,28 @@ pub fn State.new(site: Site, take links: List<Link>) -> State {
 
 // A site that's alone needs no search, since all of its links lead out.
 pub fn State.wake(edit self, edit actions: List<Action>) {
+  claim (old actions).is_prefix_of(actions)
+  claim announces_choices(old self, self, since(old actions, actions))
+
+  // The first choice is the site's cheapest link, and waking again does nothing.
+  claim if old @stage.phase != :asleep {
+    identical(self, old self) and actions == old actions
+  } else if @links.is_empty() {
+    @stage.phase == :finished and actions == old actions
+  } else {
+    actions == old actions + [:choose(0), :send(0, :connect(@stage.fragment.level))]
+  }
+
   if @stage.phase != :asleep { return }
   if @links.is_empty() { @finish(edit actions) } else { @connect(0, edit actions) }
 }
 
 pub fn State.handle(edit self, letter: Letter, edit actions: List<Action>) {
   proved require not @stage.must_wait(letter)
+  claim (old actions).is_prefix_of(actions)
+  claim announces_choices(old self, self, since(old actions, actions))
+  claim follows_initiates(old self, letter, self, since(old actions, actions))
+  claim welcomes(old self, letter, since(old actions, actions))
 
   edge = letter.edge
   match letter.message {
@@ -118,6 +140,9 @@ fn State.enter(
   is_searching: Bool,
   edit actions: List<Action>,
 ) {
+  // No site can prove this alone, since it depends on what the others have done.
+  require fragment.level > @stage.fragment.level
+
   @stage = Stage { fragment, phase: if is_searching { :searching } else { :idle }, parent }
   @best = none
   children = @tell_children(:initiate(fragment, is_searching), edit actions)

@@ -1,3 +1,5 @@
+import sim
+import tasks
 import ./messages { Fragment, Message }
 
 // Site 1's links, cheapest first, are to sites 0, 2 and 3.
@@ -79,4 +81,13 @@ test "a fragment with no way out finishes" {
   expect node.hear(1, :reject) == [:send(2, :question(pair))]
   expect node.hear(2, :reject) == [:send(0, :report(none))]
   expect node.hear(0, :report(none)) == [] and node.is_finished()
+}
+
+test "a site stops the run if it's offered a level that isn't higher" {
+  sim.allow_panics(1)
+  stale = Fragment { ..distant, level: each(0, 1) }
+  expect tasks.isolated(() => {
+    var node = searching_node()
+    node.hear(1, :initiate(stale, true))
+  }) fails tasks.StopReport { .. }
 }
