@@ -25,7 +25,7 @@ pub type State {
   best: WayOut? = none,
   asked: Edge? = none,  // the link whose question hasn't been answered yet
   reports_due: Size = 0,
-  first_untested: Size = 0,  // no link before this one is untested
+  first_untested: Size = 0,
 }
   // A site holds only links of its own, cheapest first, and never gains or loses one.
   claim every link in @links { link.low == @site or link.high == @site }
@@ -34,7 +34,10 @@ pub type State {
 
   // A site's level never falls. That rests on the check in `enter`.
   claim every method { @stage.fragment.level >= old @stage.fragment.level }
+
+  // A chosen link stays chosen, and no search has to look before `first_untested` again.
   claim every method { keeps_marks(old @marks, @marks) }
+  claim every edge, mark in @marks { edge >= @first_untested or mark != :untested }
 
 pub fn State.new(site: Site, take links: List<Link>) -> State {
   proved require every link in links { link.low == site or link.high == site }
@@ -73,6 +76,9 @@ pub fn State.handle(edit self, letter: Letter, edit actions: List<Action>) {
   claim announces_choices(old self, self, since(old actions, actions))
   claim follows_initiates(old self, letter, self, since(old actions, actions))
   claim welcomes(old self, letter, since(old actions, actions))
+  claim asks_cheapest(old self, letter, self, since(old actions, actions))
+  claim rejects_inside(old self, letter, self)
+  claim answers_truly(old self, letter, since(old actions, actions))
 
   edge = letter.edge
   match letter.message {
