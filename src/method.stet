@@ -42,6 +42,8 @@ pub type State {
 pub fn State.new(site: Site, take links: List<Link>) -> State {
   proved require every link in links { link.low == site or link.high == site }
   claim result.site == site and is_permutation(result.links, old links)
+  claim result.stage.phase == :asleep and result.stage.fragment.level == 0
+  claim every mark in result.marks { mark == :untested }
   claim if in_order(old links) { result.links == old links } by {
     permutation_sorted(result.links, old links, (a, b) => comes_before(a, b))
   }
@@ -79,6 +81,18 @@ pub fn State.handle(edit self, letter: Letter, edit actions: List<Action>) {
   claim asks_cheapest(old self, letter, self, since(old actions, actions))
   claim rejects_inside(old self, letter, self)
   claim answers_truly(old self, letter, since(old actions, actions))
+  claim counts_reports(old self, letter, self, since(old actions, actions))
+  claim reports_best(old self, letter, self, since(old actions, actions))
+  claim searches_until_done(old self, letter, self)
+  claim takes_best(old self, letter, self, since(old actions, actions))
+  claim finishes_last(old self, letter, self, since(old actions, actions))
+
+  // Whatever ways out the site has heard of in this search, `best` stays the cheapest of them.
+  claim every heard: List<WayOut> {
+    if is_cheapest_of(heard, old @best) {
+      is_cheapest_of(heard_after(heard, old self, letter), @best)
+    }
+  }
 
   edge = letter.edge
   match letter.message {
@@ -160,6 +174,9 @@ fn State.enter(
 
 // Returns how many children there are.
 fn State.tell_children(self, message: Message, edit actions: List<Action>) -> Size {
+  claim actions.size == old actions.size + result
+  claim every action in since(old actions, actions) { action is :send(_, sent) and sent == message }
+
   var children: Size = 0
   for edge, mark in @marks {
     if mark == :chosen and @stage.parent != edge {
