@@ -8,7 +8,7 @@ pub spec fn since(earlier: [Action], actions: [Action]) -> [Action] {
 }
 
 // A chosen link stays chosen, and a link that has been tested is never untested again.
-spec fn keeps_marks(was: [Mark], now: [Mark]) -> Bool {
+pub spec fn keeps_marks(was: [Mark], now: [Mark]) -> Bool {
   now.size == was.size and every edge, mark in was {
     (mark != :chosen or now[edge] == :chosen) and (mark == :untested or now[edge] != :untested)
   }

@@ -1,6 +1,6 @@
 // A site that follows the method, and holds back each message until it's ready for it.
 import ./messages { Letter, Stage }
-import ./method { Action, State }
+import ./method { Action, State, keeps_marks }
 import ./network { Link, Site }
 
 pub type Node { pub readonly state: State, pub readonly waiting: List<Letter> = [] }
@@ -21,6 +21,11 @@ pub fn Node.is_finished(self) -> Bool { @state.stage.phase == :finished }
 
 // Waking a site that's awake does nothing.
 pub fn Node.wake(edit self) -> List<Action> {
+  // No waiting message is thrown away or handled twice.
+  claim State.handle.calls.size + @waiting.size == old @waiting.size
+  claim every held in old @waiting { @waiting.has(held) or State.handle(letter: held) called }
+  claim every held in old @waiting { @waiting.has(held) or is_answered(held, @state, result) }
+
   var actions = List<Action>()
   before = @state.stage
   @state.wake(edit actions)
@@ -30,6 +35,16 @@ pub fn Node.wake(edit self) -> List<Action> {
 
 // Each link's messages have to be received once, and in the order that they were sent.
 pub fn Node.receive(edit self, letter: Letter) -> List<Action> {
+  // Neither this message nor a waiting one is thrown away or handled twice.
+  claim State.handle.calls.size + @waiting.size == old @waiting.size + 1
+  claim every held in old @waiting + [letter] {
+    @waiting.has(held) or State.handle(letter: held) called
+  }
+
+  claim every held in old @waiting + [letter] {
+    @waiting.has(held) or is_answered(held, @state, result)
+  }
+
   // A message that comes too early is kept, and has no other effect.
   claim if (old @state).stage.must_wait(letter) {
     result.is_empty() and @state == old @state and @waiting == old @waiting + [letter]
@@ -57,14 +72,26 @@ fn review(
 ) {
   proved require every letter in waiting { before.must_wait(letter) }
   claim every letter in waiting { state.stage.must_wait(letter) }
+  claim State.handle.calls.size + waiting.size == old waiting.size
+  claim every held in old waiting { waiting.has(held) or State.handle(letter: held) called }
+  claim every held in old waiting { waiting.has(held) or is_answered(held, state, actions) }
+  claim (old actions).is_prefix_of(actions) and keeps_marks(old state.marks, state.marks)
 
   var may_be_ready = state.stage != before
   while may_be_ready {
     // Handling one message can make the site ready for one that was just put back.
     invariant may_be_ready or every letter in waiting { state.stage.must_wait(letter) }
+    invariant State.handle.calls.size + waiting.size == old waiting.size
+    invariant every held in old waiting { waiting.has(held) or is_answered(held, state, actions) }
 
     may_be_ready = false
-    for letter in replace(edit waiting, []) {
+    batch = replace(edit waiting, [])
+    for at, letter in batch {
+      invariant State.handle.calls.size + waiting.size + batch.size - at == old waiting.size
+      invariant every held in old waiting {
+        waiting.has(held) or batch[at..].has(held) or is_answered(held, state, actions)
+      }
+
       if state.stage.must_wait(letter) {
         waiting.push(letter)
       } else {
@@ -72,5 +99,18 @@ fn review(
         may_be_ready = true
       }
     }
+  }
+}
+
+// A question or a request to connect has had its reply. A question that crossed the site's own
+// needs none, and just settles its link.
+spec fn is_answered(letter: Letter, state: State, actions: [Action]) -> Bool {
+  edge = letter.edge
+  match letter.message {
+    :question(_) => actions.has(:send(edge, :accept))
+      or actions.has(:send(edge, :reject))
+      or state.marks.get(edge) is some(:chosen | :rejected)
+    :connect(_) => any action in actions { action is :send(to, :initiate(_, _)) and to == edge }
+    else => true
   }
 }

@@ -51,6 +51,17 @@ test "an early question is accepted once the site reaches that level in another 
   expect node.hear(0, :initiate(Fragment { level: 2, core: to_0 }, false)) == [:send(1, :accept)]
 }
 
+test "several early messages are each answered once, as the site becomes ready for them" {
+  var node = Node(1, [to_0, to_2, to_3])
+  _ = node.wake()
+  expect node.hear(1, :question(distant)) == [] and node.hear(2, :connect(0)) == []
+  expect node.hear(0, :initiate(pair, false))
+    == [:choose(2), :absorb(2, 0, pair), :send(2, :initiate(pair, false))]
+  expect node.hear(0, :initiate(distant, false))
+    == [:send(2, :initiate(distant, false)), :send(1, :reject)]
+  expect node.waiting == []
+}
+
 test "questions that cross answer each other" {
   var node = searching_node()
   expect node.hear(1, :question(pair)) == [:send(2, :question(pair))]
