@@ -78,7 +78,8 @@ proof fn covered(links: [Link], others: [Link], site: Int) {
   }
 }
 
-proof fn same_parts(links: [Link], site: Int) {
+// The forest divides the sites into the same parts as the whole network does.
+pub proof fn same_parts(links: [Link], site: Int) {
   claim part_of(forest_of(links), site) == part_of(links, site)
 
   if links.last() is some(last) {

@@ -1,6 +1,6 @@
 // Watches a run with the whole map in hand, and stops the program if a site ever makes a wrong
 // choice. Nothing that it knows reaches a site.
-import ./forest { Forest, forest_of }
+import ./forest { Forest, forest_of, part_of }
 import ./network { Link, Network }
 
 pub type Referee { pub readonly cheapest: Forest, allowed: Set<Link>, chosen: Set<Link> = Set() }
@@ -9,6 +9,8 @@ pub type Referee { pub readonly cheapest: Forest, allowed: Set<Link>, chosen: Se
 
 pub fn Referee.new(map: Network) -> Referee {
   claim result.cheapest.links == forest_of(map.links)
+  claim result.cheapest.parts.size == map.site_count()
+  claim every site, part in result.cheapest.parts { part == part_of(map.links, site) }
 
   cheapest = forest.cheapest(map)
   Referee { cheapest, allowed: Set.of(cheapest.links) }
@@ -41,8 +43,20 @@ pub fn Referee.final_links(self, is_finished: [Bool]) -> List<Link> {
 
 // Once nothing more can happen, a site may be unfinished only if one in its part is down.
 pub fn Referee.check_stalls(self, is_finished: [Bool], is_down: [Bool]) {
+  require is_finished.size == @cheapest.parts.size, is_down.size == @cheapest.parts.size
+  claim every site, part in @cheapest.parts {
+    is_finished[site]
+      or any other, its_part in @cheapest.parts { its_part == part and is_down[other] }
+  }
+
   var is_held_up = List.filled(@cheapest.parts.size, false)
   for site, part in @cheapest.parts {
+    invariant every lowest, is_held in is_held_up {
+      if is_held {
+        any other in 0..site { @cheapest.parts[other] == lowest and is_down[other] }
+      }
+    }
+
     if is_down[site] { is_held_up[part] = true }
   }
 

@@ -6,6 +6,23 @@ pub type Change = crash | recover
 pub type Tick = Int where it >= 0
 pub data Incident { tick: Tick, change: Change, site: Site }
 
+// The last that the script does to this site is to crash it.
+pub spec fn is_left_down(incidents: [Incident], site: Int) -> Bool {
+  last = incidents.last() else return false
+  if last.site == site { return last.change == :crash }
+  is_left_down(incidents[..incidents.size - 1], site)
+}
+
+// For each site, whether it's down once all of these incidents have happened.
+pub fn left_down(incidents: [Incident], site_count: Size) -> List<Bool> {
+  claim result.size == site_count
+  claim every site, is_down in result { is_down == is_left_down(incidents, site) }
+
+  var down = List.filled(site_count, false)
+  for incident in incidents { down[incident.site] = incident.change == :crash }
+  down
+}
+
 // Returns the incidents in order of time. Those at the same tick keep the order of their lines.
 pub fn parse(text: Str, map: Network) -> List<Incident> {
   var lines = List<(Int, Incident)>()

@@ -1,13 +1,13 @@
 // Runs a node at each site of a network until nothing more can happen.
 import ./agenda { Time }
-import ./forest { forest_of }
-import ./forest_proofs { has_no_cycle, never_has_a_cycle }
+import ./forest { forest_of, part_of }
+import ./forest_proofs { has_no_cycle, never_has_a_cycle, same_parts }
 import ./messages { Fragment, Letter }
 import ./method { Action }
 import ./network { Link, Network, Site, links_at }
 import ./node { Node }
 import ./referee { Referee }
-import ./script { Incident }
+import ./script { Incident, is_left_down, left_down }
 import ./transport { Conditions, Traffic, Transport }
 
 pub type Milestone =
@@ -28,7 +28,15 @@ pub data Outcome {
   early_questions: Int,
 }
 
-pub fn Outcome.is_finished(self) -> Bool { @finished_at.all(time => time is not none) }
+pub spec fn Outcome.has_finished(self, site: Int) -> Bool {
+  0 <= site < @finished_at.size and @finished_at[site] is not none
+}
+
+pub fn Outcome.is_finished(self) -> Bool {
+  claim result == every site in 0..@finished_at.size { @has_finished(site) }
+
+  @finished_at.all(time => time is not none)
+}
 
 type World {
   nodes: List<Node>,
@@ -43,15 +51,37 @@ type World {
   }
 
 pub fn run(map: Network, incidents: [Incident], conditions: Conditions) -> Outcome {
+  require every at in 1..incidents.size { incidents[at - 1].tick <= incidents[at].tick }
+
   // Only links of the cheapest forest are chosen, and all of those at a site that has finished.
   claim every link in result.links { forest_of(map.links).has(link) }
   claim result.finished_at.size == map.site_count()
   claim every link in forest_of(map.links) {
-    if result.finished_at[link.low] is not none { result.links.has(link) }
+    if result.has_finished(link.low) or result.has_finished(link.high) { result.links.has(link) }
   }
 
   claim if result.is_finished() { result.links == forest_of(map.links) }
   claim has_no_cycle(result.links) by { never_has_a_cycle(map.links, result.links) }
+
+  // Every site is in its own part of the network, and the finished trees connect just those parts.
+  claim result.parts.size == map.site_count()
+  claim every site, part in result.parts { part == part_of(map.links, site) }
+  claim every link in map.links { result.parts[link.low] == result.parts[link.high] }
+  claim every site, part in result.parts {
+    if result.is_finished() { part == part_of(result.links, site) }
+  } by {
+    same_parts(map.links, site)
+  }
+
+  // A run that returns has finished each part in which the script left no site down.
+  claim result.is_down.size == map.site_count()
+  claim every site, is_down in result.is_down { is_down == is_left_down(incidents, site) }
+  claim every site, part in result.parts {
+    result.has_finished(site)
+      or any other, its_part in result.parts { its_part == part and result.is_down[other] }
+  }
+
+  claim if not result.is_down.has(true) { result.is_finished() }
 
   var world = World(map, incidents, conditions), judge = Referee(map)
   while world.transport.next_news() is some(news) {
@@ -67,13 +97,16 @@ pub fn run(map: Network, incidents: [Incident], conditions: Conditions) -> Outco
   }
 
   is_finished = world.finished_at.map(time => time is not none)
-  judge.check_stalls(is_finished, world.transport.is_down)
+
+  // This comes from the script, so a recovery that the transport missed can't excuse a stall.
+  is_down = left_down(incidents, map.site_count())
+  judge.check_stalls(is_finished, is_down)
   Outcome {
     history: world.history,
     links: judge.final_links(is_finished),
     parts: judge.cheapest.parts,
     finished_at: world.finished_at,
-    is_down: world.transport.is_down,
+    is_down,
     traffic: world.transport.traffic,
     early_questions: world.early_questions,
   }

@@ -87,6 +87,22 @@ test "a site that stays down holds up only its own part" (seed: Int, tick: u8) {
   }
 }
 
+test "a script that's cut short holds up only the parts where it leaves a site down" (seed: Int) {
+  var rng = random.new(seed)
+  map = random_network(edit rng, 12)
+  var incidents = random_outages(edit rng, map)
+  incidents.truncate(rng.below(incidents.size + 1))
+  outcome = run(map, incidents, Conditions { ..rough, seed })
+
+  // A site's crashes and recoveries take turns.
+  sites = List.filled_by(map.site_count(), site => site)
+  down = sites.filter(site => incidents.count(incident => incident.site == site) % 2 == 1)
+  for site, part in outcome.parts {
+    expect outcome.is_down[site] == down.has(site)
+    expect outcome.finished_at[site] is not none or down.any(other => outcome.parts[other] == part)
+  }
+}
+
 test "an outage may last as long as a script can say" {
   map = prices.parse("0 1 1\n1 2 2")
   outcome = run(map, script.parse("0 crash 1\n9223372036854775807 recover 1", map), rough)
