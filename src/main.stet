@@ -39,6 +39,11 @@ fn load<T: Owned>(path: Path, parse: fn(Str) -> T fails BadLine) -> T {
 }
 
 fn run(options: Options) -> u8 {
+  // The exit code is 0 only if every site finished, and 1 only if one didn't.
+  claim if succeeds and result <= 1 {
+    last simulation.run returned outcome and outcome.is_finished() == (result == 0)
+  }
+
   map = load(options.prices.path(), text => prices.parse(text))
   incidents = if options.script is some(file) {
     load(file.path(), text => script.parse(text, map))

@@ -38,13 +38,53 @@ fn describe_milestone(map: Network, milestone: Milestone) -> Text {
 
 // In order of their lowest sites.
 fn parts_of(outcome: Outcome) -> List<Part> {
+  // No site is left out, and each is listed with just the sites of its own part.
+  claim every site in 0..outcome.parts.size {
+    any part in result { part.sites.has(site) }
+  }
+
+  claim every part in result {
+    every site in part.sites {
+      every other, lowest in outcome.parts {
+        part.sites.has(other) == (outcome.parts.get(site) == lowest)
+      }
+    }
+  }
+
   var parts = Map<Site, Part>()
-  for site, lowest in outcome.parts { parts.get_or_insert(lowest, Part {}).sites.push(site) }
-  for link in outcome.links { parts[outcome.parts[link.low]].links.push(link) }
+  for site, lowest in outcome.parts {
+    invariant groups(parts, outcome.parts[..site])
+
+    parts.get_or_insert(lowest, Part {}).sites.push(site)
+  }
+
+  for link in outcome.links {
+    invariant groups(parts, outcome.parts)
+
+    parts[outcome.parts[link.low]].links.push(link)
+  }
+
   parts.values()
 }
 
+// Each site is filed under the lowest one in its part, and nowhere else.
+spec fn groups(parts: Map<Site, Part>, lowest_of: [Site]) -> Bool {
+  (every site, lowest in lowest_of {
+    parts.get(lowest) is some(part) and any listed in part.sites { listed == site }
+  })
+    and every lowest, part in parts {
+      every site in part.sites { lowest_of.get(site) == lowest }
+    }
+}
+
 fn describe_part(map: Network, outcome: Outcome, part: Part) -> Text {
+  // A part is called a tree just when every one of its sites has finished.
+  claim if every site in part.sites { outcome.has_finished(site) } {
+    result.starts_with("tree of ")
+  } else {
+    result.starts_with("unfinished part of ")
+  }
+
   times = part.sites.filter_map(site => outcome.finished_at[site])
   is_finished = times.size == part.sites.size
   var text = if is_finished {
