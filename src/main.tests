@@ -1,7 +1,9 @@
 // These tests run the real main on a simulated machine.
 import random
 import server/scenarios { CommandResult, run_command, write_file }
-import ./samples { model_forest, random_network }
+import ./network { Link, Network }
+import ./rounds { model_growth }
+import ./samples { model_forest, nested_network, random_network }
 
 // Every packet takes one tick, so these runs can be worked out by hand.
 const perfect = "--loss 0 --duplicate 0 --delay 1"
@@ -166,23 +168,59 @@ test "a finished site that goes down holds up its part if its last word is lost"
   expect exit_codes.size == 2  // The seeds reach both endings.
 }
 
-test "the printed links and total are the model's" (seed: Int) with scenarios {
-  var rng = random.new(seed)
-  map = random_network(edit rng, 12)
-
-  // Numbers such as 7 and 14 would be out of order if they were compared as text.
+// Numbers such as 7 and 14 would be out of order if they were compared as text.
+fn price_list(edit rng: random.Rng, map: Network) -> Text {
   var lines = map.links.map(link => "{7 * link.high} {7 * link.low} {link.price}")
   for site in 0..map.site_count() { lines.push("{7 * site}") }
   rng.shuffle(edit lines)
+  lines.join("\n")
+}
+
+fn name(link: Link) -> Text { "{7 * link.low}-{7 * link.high}" }
+
+test "the printed links and total are the model's" (seed: Int) with scenarios {
+  var rng = random.new(seed)
+  map = random_network(edit rng, 12)
   tree = model_forest(map.site_count(), map.links)
-  expected = tree.map(link => "  link {7 * link.low}-{7 * link.high}, price {link.price}")
-  with_prices(lines.join("\n"), () => {
+  expected = tree.map(link => "  link {name(link)}, price {link.price}")
+  with_prices(price_list(edit rng, map), () => {
     result = run_command("prices --seed={seed}")
     printed = result.stdout.lines().map(line => "{line}")
     expect result.exit_code == 0
     expect printed.filter(line => line.starts_with("  link")).sorted() == expected.sorted()
     expect printed.has("total cost {tree.sum(link => link.price)}")
     expect printed.count(line => line.starts_with("tree of")) == map.site_count() - tree.size
+  })
+}
+
+test "the printed merges and joins are the model's" (seed: Int) with scenarios {
+  var rng = random.new(seed)
+  map = nested_network(edit rng, 24)
+  growth = model_growth(map)
+  with_prices(price_list(edit rng, map), () => {
+    result = run_command("prices --seed={seed}")
+    printed = result.stdout.lines().filter(line => line.starts_with("tick "))
+    expect result.exit_code == 0 and printed.size == growth.choices.size
+    for choice in growth.choices {
+      (link, level) = (name(choice.link), choice.level)
+      var allowed = List<Text>()
+      if choice.is_merge {
+        allowed.push(
+          "merge over {link}: two level {level} fragments become level {level + 1} fragment {link}"
+        )
+      } else {
+        // The host may have reached any higher level by then.
+        for host_level in level + 1..growth.cores.size {
+          core = growth.cores[host_level][choice.from] else break
+          allowed.push(
+            "join over {link}: site {7 * choice.from}'s level {level} fragment"
+              + " joins level {host_level} fragment {name(core)}"
+          )
+        }
+      }
+
+      expect printed.count(line => allowed.any(text => line.ends_with(": {text}"))) == 1
+    }
   })
 }
 

@@ -21,6 +21,23 @@ pub fn random_network(edit rng: random.Rng, max_sites: Int) -> Network {
   Network(List.filled_by(site_count, site => site), links)
 }
 
+// Pairs of sites, pairs of pairs and so on are cheapest to link, so fragments reach high levels.
+// Some links are missing, which leaves fragments of each level to join higher ones. The last two
+// sites are dear to reach, so a fragment can gain several levels before it hears from them.
+pub fn nested_network(edit rng: random.Rng, max_sites: Int) -> Network {
+  site_count = rng.between(max_sites / 2, max_sites)
+  var links = List<Link>()
+  for high in 0..site_count {
+    for low in 0..high {
+      distance = low ^ high
+      price = if high >= site_count - 2 { 1000 } else { distance }
+      if rng.below(10 * distance.isqrt()) < 9 { links.push(Link { price, low, high }) }
+    }
+  }
+
+  Network(List.filled_by(site_count, site => site), links)
+}
+
 pub fn rank(link: Link) -> (Int, Int, Int) { (link.price, link.low, link.high) }
 
 // Prim's method: grow a tree from each site in turn, by the cheapest link that leaves it.

@@ -1,7 +1,8 @@
 import random
 import ./prices
 import ./script
-import ./samples { model_forest, random_network, rank }
+import ./rounds { Choice, model_growth }
+import ./samples { model_forest, nested_network, random_network, rank }
 
 const rough = Conditions { loss: 30, duplication: 20, max_delay: 20, seed: 1 }
 
@@ -16,11 +17,41 @@ fn expect_cheapest(map: Network, outcome: Outcome) {
   })
 
   expect announced.sorted_by(link => rank(link)) == outcome.links
+  expect_model_history(map, outcome.history)
 
   // The paper's bound is 5 N log N + 2 E messages, and telling everyone the end takes N more.
   var levels = 0
   while 1 << levels < map.site_count() { levels += 1 }
   expect outcome.traffic.messages <= (5 * levels + 1) * map.site_count() + 2 * map.links.size
+}
+
+// The merges and joins are the model's. Timing decides a host's level, but it has to be a higher
+// fragment that has already formed, and that the link's other end belongs to.
+fn expect_model_history(map: Network, history: [Entry]) {
+  growth = model_growth(map)
+  var choices = List<Choice>(), formed = Set<Fragment>()
+  for entry in history {
+    match entry.milestone {
+      :merge(link, level) => {
+        choices.push(Choice { link, from: link.low, level: level - 1, is_merge: true })
+        for end in [link.low, link.high] {
+          half = Fragment { level: level - 1, core: growth.cores[level - 1][end] }
+          expect level == 1 or formed.has(half)
+        }
+
+        _ = formed.add(Fragment { level, core: link })
+      }
+      :join(link, newcomer, level, host) => {
+        choices.push(Choice { link, from: newcomer, level, is_merge: false })
+        expect host.level > level and formed.has(host)
+        expect host.core == growth.cores[host.level][link.low + link.high - newcomer]
+      }
+      :crash(_) | :recovery(_) => {}
+    }
+  }
+
+  expect choices.size == growth.choices.size and Set.of(choices) == Set.of(growth.choices)
+  expect history.map(entry => entry.time).is_sorted()
 }
 
 test "the sites build the model's forest" (seed: Int) {
@@ -72,6 +103,25 @@ test "crashes change nothing about the forest, if every site recovers" (seed: In
   map = random_network(edit rng, 16)
   incidents = random_outages(edit rng, map)
   expect_cheapest(map, run(map, incidents, Conditions { ..rough, seed }))
+}
+
+test "merges and joins at high levels are the model's" {
+  var highest_merge = 0, highest_newcomer = 0, widest_gap = 0
+  for seed in 0..30 {
+    var rng = random.new(seed)
+    map = nested_network(edit rng, 48)
+    outcome = run(map, random_outages(edit rng, map), Conditions { ..rough, seed })
+    expect_cheapest(map, outcome)
+    for entry in outcome.history {
+      if entry.milestone is :merge(_, level) { highest_merge = max(highest_merge, level) }
+      if entry.milestone is :join(_, _, level, host) {
+        highest_newcomer = max(highest_newcomer, level)
+        widest_gap = max(widest_gap, host.level - level)
+      }
+    }
+  }
+
+  expect highest_merge >= 4 and highest_newcomer >= 3 and widest_gap >= 2
 }
 
 test "a site that stays down holds up only its own part" (seed: Int, tick: u8) {
