@@ -237,7 +237,7 @@ proof fn cheapest_up_to(links: [Link], rival: [Link], size: Int, cap: Int) {
   if cap > 0 {
     cheapest_up_to(links, rival, size, cap - 1)
     fewest_dear_links(links, rival, size, cap - 1)
-    raised_cap(forest_of(links), cap - 1)
-    raised_cap(rival, cap - 1)  // Both totals rise by the counts that were just compared.
+    raised_cap(forest_of(links), cap - 1)  // The forest's total rises by the first of those counts,
+    raised_cap(rival, cap - 1)             // and the rival's by the second.
   }
 }

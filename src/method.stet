@@ -44,9 +44,7 @@ pub fn State.new(site: Site, take links: List<Link>) -> State {
   claim result.site == site and is_permutation(result.links, old links)
   claim result.stage.phase == :asleep and result.stage.fragment.level == 0
   claim every mark in result.marks { mark == :untested }
-  claim if in_order(old links) { result.links == old links } by {
-    permutation_sorted(result.links, old links, (a, b) => comes_before(a, b))
-  }
+  claim if in_order(old links) { result.links == old links }
 
   links.sort_with((a, b) => a.is_cheaper_than(b))
   marks = List.filled(links.size, Mark.untested)
