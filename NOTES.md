@@ -13,6 +13,7 @@
 5. A question that comes too early waits, and is answered once the site has caught up.
 6. A neighbor's messages are received once each and in order, whatever is lost, repeated, delayed or crashed.
 7. If every crashed site recovers, the run finishes. A tree that isn't finished is never shown as finished.
+8. A site's level never falls, and a link that it has chosen stays chosen.
 
 ## Other rules
 - Every site starts at tick 0, or when it first recovers if it's down then.
@@ -22,6 +23,7 @@
 - A sender repeats all of its unacknowledged messages when the slowest round trip has passed since it last sent on that link, and as soon as it recovers.
 - Retries toward a site that's down aren't simulated or counted. They resume after it recovers.
 - A part is finished only when every one of its sites has heard so, even if all its links were chosen earlier.
+- A site that goes down for good after it finished still counts as finished. Its part is left unfinished only if one of its last messages was lost, since it can't repeat them.
 - An unfinished part lists each link that either end has chosen.
 - Parts are printed in order of their lowest site, and each one's links cheapest first. A fragment is named after the link over which its halves merged.
 - The last line's `messages` counts the method's messages once each, while its packets include retries and acknowledgments.
