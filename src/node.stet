@@ -21,6 +21,8 @@ pub fn Node.is_finished(self) -> Bool { @state.stage.phase == :finished }
 
 // Waking a site that's awake does nothing.
 pub fn Node.wake(edit self) -> List<Action> {
+  claim @state.stage.phase != :asleep
+
   // No waiting message is thrown away or handled twice.
   claim State.handle.calls.size + @waiting.size == old @waiting.size
   claim every held in old @waiting { @waiting.has(held) or State.handle(letter: held) called }
