@@ -59,6 +59,20 @@ test "a site that's down from the start catches up when it recovers" with scenar
   })
 }
 
+test "a site that keeps crashing is reached by retries while it's up" with scenarios {
+  // It's up for 20 ticks in every 25, and a sender tries again every 21.
+  var lines = "0 crash 1\n"
+  for round in 0..100 {
+    lines.add("{25 * round + 15} recover 1\n{25 * round + 35} crash 1\n")
+  }
+
+  with_prices("1 2 3", () => {
+    write_file("script", lines)
+    result = run_command("prices script --loss 0 --duplicate 0 --delay 10")
+    expect result.exit_code == 0 and result.stdout.contains("\ntotal cost 3\n")
+  })
+}
+
 test "a site that never recovers leaves its part unfinished" with scenarios {
   expected = """
     tick 0: site 1 crashes
