@@ -1,3 +1,4 @@
+import random
 import ./prices
 import ./script
 
@@ -58,4 +59,71 @@ test "a site that's down sends nothing" {
   var transport = sending(conditions, "1 crash 0\n1 crash 2\n50 recover 2")
   while transport.next_news() is some(news) { expect news is not :delivered(_, _) }
   expect transport.traffic.retries == 0
+}
+
+// Both ends of one link go down and up many times, and either may be left down.
+fn flapping(edit rng: random.Rng, max_delay: Int) -> List<Incident> {
+  var incidents = List<Incident>()
+  for site in 0..2 {
+    var tick = 0
+    for turn in 0..rng.below(12) {
+      tick += rng.below([2, 3 * max_delay, 10 * max_delay][rng.below(3)])
+      incidents.push(Incident { tick, change: script.Change.all[turn % 2], site })
+    }
+  }
+
+  incidents.sorted_by(incident => incident.tick)
+}
+
+fn is_up(incidents: [Incident], site: Site, tick: Int) -> Bool {
+  latest = incidents.filter(incident => incident.site == site and incident.tick <= tick)
+  latest.last()?.change != :crash
+}
+
+// A model of site 0 as a real sender, which can't tell whether site 1 is up. These are the ticks at
+// which it tries a message that it first sent at tick 0, and that's never acknowledged.
+fn model_tries(incidents: [Incident], max_delay: Int) -> List<Int> {
+  round_trip = 2 * max_delay
+  var tries: List<Int> = [0], latest = 0
+  for tick in 0..=(incidents.last()?.tick else 0) + round_trip + 1 {
+    has_recovered = incidents.has(Incident { tick, change: :recover, site: 0 })
+    if has_recovered or (is_up(incidents, 0, tick) and tick - latest > round_trip) {
+      tries.push(tick)
+      latest = tick
+    }
+  }
+
+  tries
+}
+
+fn arrival(incidents: [Incident], conditions: Conditions) -> Time? {
+  var transport = Transport(prices.parse("0 1 1"), incidents, conditions)
+  transport.send(0, 0, :accept)
+  while transport.next_news() is some(news) {
+    if news is :delivered(_, _) { return transport.now() }
+  }
+
+  none
+}
+
+// With a delay of one tick, this allows just one answer.
+test "whatever the outages, a message arrives when a real sender's would" (seed: Int) {
+  var rng = random.new(seed)
+  for max_delay in [1, 1, 1, 2, 3, 10] {
+    incidents = flapping(edit rng, max_delay)
+    arrived = arrival(incidents, Conditions { loss: 0, duplication: 0, max_delay, seed })
+    landings = model_tries(incidents, max_delay)
+      .map(sent => List.filled_by(max_delay, delay => sent + delay + 1))
+
+    // It came by one of those tries, and no later than the first that couldn't miss.
+    if arrived is some(time) {
+      expect landings.any(ticks => ticks.any(tick => tick == time and is_up(incidents, 1, tick)))
+    }
+
+    for ticks in landings {
+      if ticks.all(tick => is_up(incidents, 1, tick)) {
+        expect arrived is some(time) and time <= ticks[max_delay - 1]
+      }
+    }
+  }
 }
