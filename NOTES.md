@@ -21,7 +21,7 @@
 - A script is refused if it names an unknown site, crashes one that's down or recovers one that's up. A price list is refused if it links a site to itself.
 - Packets that a site sent before it crashed still arrive.
 - A sender repeats all of its unacknowledged messages when the slowest round trip has passed since it last sent on that link, and as soon as it recovers.
-- Retries toward a site that's down aren't simulated or counted. They resume after it recovers.
+- A sender keeps to that beat whether or not the far end is up. Retries that could only land while it's down aren't simulated or counted.
 - A part is finished only when every one of its sites has heard so, even if all its links were chosen earlier.
 - A site that goes down for good after it finished still counts as finished. Its part is left unfinished only if one of its last messages was lost, since it can't repeat them.
 - An unfinished part lists each link that either end has chosen.

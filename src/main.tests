@@ -42,14 +42,14 @@ test "a site that's down from the start catches up when it recovers" with scenar
   expected = """
     tick 0: site 1 crashes
     tick 100: site 1 recovers
-    tick 105: merge over 1-2: two level 0 fragments become level 1 fragment 1-2
+    tick 100: merge over 1-2: two level 0 fragments become level 1 fragment 1-2
 
-    tree of sites 1 2, finished at tick 107
+    tree of sites 1 2, finished at tick 103
       link 1-2, price 3
       cost 3
 
     total cost 3
-    messages 6, early questions 0, retries 2, packets lost 1, duplicated 0
+    messages 6, early questions 0, retries 1, packets lost 1, duplicated 0
 
     """
 
@@ -122,11 +122,11 @@ test "a part is unfinished while one site hasn't heard, though the rest have" wi
     expect run_command("prices script {perfect}")
       == CommandResult { exit_code: 1, stdout: expected }
 
-    // Site 2 tries again three ticks after the recovery.
+    // Site 2 tries every three ticks from tick 4, so one try lands just as site 3 recovers.
     write_file("script", "5 crash 3\n50 recover 3")
     result = run_command("prices script {perfect}")
     expect result.exit_code == 0
-    expect result.stdout.contains("\ntree of sites 1 2 3, finished at tick 54\n")
+    expect result.stdout.contains("\ntree of sites 1 2 3, finished at tick 50\n")
   })
 }
 

@@ -107,7 +107,7 @@ test "crashes change nothing about the forest, if every site recovers" (seed: In
 
 test "merges and joins at high levels are the model's" {
   var highest_merge = 0, highest_newcomer = 0, widest_gap = 0
-  for seed in 0..30 {
+  for seed in 0..100 {
     var rng = random.new(seed)
     map = nested_network(edit rng, 48)
     outcome = run(map, random_outages(edit rng, map), Conditions { ..rough, seed })

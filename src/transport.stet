@@ -5,7 +5,7 @@ import ./agenda { Agenda, Time }
 import ./channel { Channel, Ticket }
 import ./messages { Edge, Letter, Message }
 import ./network { Link, Network, Site, links_at }
-import ./script { Incident }
+import ./script { Incident, Tick }
 
 // No number of retries could get through a loss of 100%.
 pub type Loss = Int where 0 <= it <= 99
@@ -38,6 +38,7 @@ pub type Transport {
   agenda: Agenda<Event>,
   lanes: List<Lane>,
   outgoing: List<List<LaneId>>,  // for each site, by edge
+  upcoming: List<Deque<Tick>>,   // for each site, when the script will next crash or recover it
   pub readonly is_down: List<Bool>,
   pub readonly traffic: Traffic = Traffic {},
   pub readonly links: ProofOnly<List<Link>>,
@@ -92,6 +93,7 @@ spec fn accounts_for(news: News?, was: [Lane], now: [Lane]) -> Bool {
   }
 }
 
+// The incidents are in order of time.
 pub fn Transport.new(map: Network, incidents: [Incident], conditions: Conditions) -> Transport {
   claim result.links == map.links
 
@@ -108,13 +110,26 @@ pub fn Transport.new(map: Network, incidents: [Incident], conditions: Conditions
   }
 
   // The script is added first, so it acts before anything else at the same tick.
-  var agenda = Agenda.new<Event>()
-  for incident in incidents { agenda.add(incident.tick, :incident(incident)) }
+  var agenda = Agenda.new<Event>(), upcoming = List.filled(map.site_count(), Deque<Tick>())
+  for incident in incidents {
+    agenda.add(incident.tick, :incident(incident))
+    upcoming[incident.site].push_back(incident.tick)
+  }
+
   for site in 0..map.site_count() { agenda.add(0, :start(site)) }
 
   is_down = List.filled(map.site_count(), false)
   rng = random.new(conditions.seed)
-  Transport { conditions, rng, agenda, lanes, outgoing, is_down, links: proof_only(map.links) }
+  Transport {
+    conditions,
+    rng,
+    agenda,
+    lanes,
+    outgoing,
+    upcoming,
+    is_down,
+    links: proof_only(map.links),
+  }
 }
 
 pub fn Transport.now(self) -> Time { @agenda.now }
@@ -128,7 +143,7 @@ pub fn Transport.send(edit self, from: Site, edge: Edge, message: Message) {
   position = @lanes[lane].channel.send(message)
   @traffic.messages += 1
   @transmit(lane, channel => channel.launch_frame(position))
-  @start_timer(lane)
+  @set_timer(lane, @now() + retry_interval(@conditions.max_delay))
 }
 
 // Runs the clock until something happens at a site. Returns none once nothing more can happen.
@@ -138,9 +153,12 @@ pub fn Transport.next_news(edit self) -> News? {
   while @agenda.advance() is some(event) {
     match event {
       :start(site) => if not @is_down[site] { return :started(site) }
-      :incident(incident) => return match incident.change {
-        :crash => @crash(incident.site)
-        :recover => @recover(incident.site)
+      :incident(incident) => {
+        @upcoming[incident.site].pop_front()
+        return match incident.change {
+          :crash => @crash(incident.site)
+          :recover => @recover(incident.site)
+        }
       }
       :land(lane, ticket) => if @land(lane, ticket) is some(news) { return news }
       :retry(lane) => if @lanes[lane].retry_at == @now() { @retry(lane) }
@@ -186,9 +204,14 @@ fn Transport.land(edit self, lane: LaneId, ticket: Ticket) -> News? {
   :delivered(site, delivered.map(message => Letter { edge, message }))
 }
 
-// The timer outlasts the slowest round trip, so nothing is sent again unless a packet went missing.
-fn Transport.start_timer(edit self, lane: LaneId) {
-  time = @now() + 2 * i128(@conditions.max_delay) + 1
+// This outlasts the slowest round trip, so nothing is sent again unless a packet went missing.
+fn retry_interval(max_delay: Delay) -> Time {
+  claim result == 2 * max_delay + 1
+
+  2 * i128(max_delay) + 1
+}
+
+fn Transport.set_timer(edit self, lane: LaneId, time: Time) {
   @lanes[lane].retry_at = time
   @agenda.add(time, :retry(lane))
 }
@@ -198,13 +221,38 @@ fn Transport.retry(edit self, lane: LaneId) {
   pending = @lanes[lane].channel.sender.pending.size
   if pending == 0 { return }
 
-  // A real sender would go on trying a site that's down. Those tries would come to nothing, so the
-  // simulation skips them, and `recover` starts the timer again. That makes a long outage cost no
-  // more to run than a short one, and lets a run end if the site never comes back.
-  if @is_down[@lanes[lane].to] { return }
+  // A real sender would go on trying a site that's down. The simulation keeps to its beat, but
+  // skips the tries that could only land during the outage. That makes a long outage cost no more
+  // to run than a short one, and lets a run end if the site never comes back.
+  (from, to) = (@lanes[lane].from, @lanes[lane].to)
+  if @is_down[to] {
+    recovery = @upcoming[to].first() else return
+    time = first_try_to_reach(recovery, @now(), @conditions.max_delay)
+    if time > @now() {
+      // A timer that the sender's own crash would cancel isn't kept, or they could pile up.
+      is_canceled = @upcoming[from].first() is some(crash) and crash <= time
+      if not is_canceled { @set_timer(lane, time) }
+      return
+    }
+  }
+
   for position in 0..pending { @transmit(lane, channel => channel.launch_frame(position)) }
   @traffic.retries += pending
-  @start_timer(lane)
+  @set_timer(lane, @now() + retry_interval(@conditions.max_delay))
+}
+
+// Of the tries that a sender makes from `now` on, the first that could land at `tick` or later.
+fn first_try_to_reach(tick: Tick, now: Time, max_delay: Delay) -> Time {
+  spec interval = 2 * max_delay + 1
+  claim result >= now and (result - now) % interval == 0
+  claim result + max_delay >= tick
+
+  // Even at its slowest, the try before this one would have landed too soon.
+  claim result == now or result - interval + max_delay < tick
+
+  step = retry_interval(max_delay)
+  wait = max(tick - now - max_delay, 0)
+  now + (wait + step - 1) / step * step
 }
 
 fn Transport.crash(edit self, site: Site) -> News {
@@ -219,11 +267,6 @@ fn Transport.crash(edit self, site: Site) -> News {
 
 fn Transport.recover(edit self, site: Site) -> News {
   @is_down[site] = false
-  for lane in copy @outgoing[site] {
-    @retry(lane)
-    back = opposite(lane)
-    if not @is_down[@lanes[back].from] and @lanes[back].retry_at is none { @start_timer(back) }
-  }
-
+  for lane in copy @outgoing[site] { @retry(lane) }
   :recovered(site)
 }
