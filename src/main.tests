@@ -245,6 +245,14 @@ test "a seed repeats its run, and another seed gives another" with scenarios {
   })
 }
 
+test "a comment ends with its line, even if that ends with a carriage return alone" with scenarios {
+  with_prices("# SITE SITE PRICE\r1 2 3\r2 3 4\r", () => {
+    expect run_command("prices").stdout.contains("\ntotal cost 7\n")
+    write_file("script", "# an outage\r0 crash 1\r")
+    expect run_command("prices script").exit_code == 1
+  })
+}
+
 test "the largest prices add up exactly" with scenarios {
   with_prices("1 2 9223372036854775807\n2 3 9223372036854775807", () => {
     expect run_command("prices").stdout.contains("\ntotal cost 18446744073709551614\n")
