@@ -17,6 +17,7 @@
 
 ## Other rules
 - Every site starts at tick 0, or when it first recovers if it's down then.
+- In both files, a line may end with LF, CR LF or CR.
 - A script's lines may be in any order. Those for the same tick act in the order that they're written, and before anything else at that tick.
 - A script is refused if it names an unknown site, crashes one that's down or recovers one that's up. A price list is refused if it links a site to itself.
 - Packets that a site sent before it crashed still arrive.

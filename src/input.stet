@@ -4,7 +4,9 @@ pub data BadLine { line_number: Int, reason: Text }
 
 // Calls `handle` with the number and the words of each line that has any.
 pub fn each_line<E>(text: Str, handle: fn(Int, [Str]) fails E) {
-  for index, line in text.trim_prefix("\u{feff}").lines() {
+  // `lines` splits at LF and CR LF. A CR by itself ends a line too, or a comment would run on.
+  lines = text.trim_prefix("\u{feff}").lines().flat_map(line => line.split_in("\r"))
+  for index, line in lines {
     (content, _) = line.cut('#')
     words = content.words().list()
     if not words.is_empty() { handle(index + 1, words) }
