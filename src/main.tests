@@ -38,6 +38,42 @@ test "prints the merges, each part's links and the total cost" with scenarios {
   })
 }
 
+const example_prices: [u8] = embed "../examples/prices.txt"
+const example_outage: [u8] = embed "../examples/outage.txt"
+
+test "the examples print what README.md shows" with scenarios {
+  expected = """
+    tick 2: merge over 1-2: two level 0 fragments become level 1 fragment 1-2
+    tick 6: merge over 3-4: two level 0 fragments become level 1 fragment 3-4
+    tick 20: site 4 crashes
+    tick 40: merge over 8-9: two level 0 fragments become level 1 fragment 8-9
+    tick 150: site 4 recovers
+    tick 156: join over 4-5: site 5's level 0 fragment joins level 1 fragment 3-4
+    tick 201: merge over 1-4: two level 1 fragments become level 2 fragment 1-4
+
+    tree of sites 1 2 3 4 5, finished at tick 235
+      link 3-4, price 2
+      link 1-2, price 3
+      link 1-4, price 6
+      link 4-5, price 7
+      cost 18
+
+    tree of sites 8 9, finished at tick 54
+      link 8-9, price 4
+      cost 4
+
+    total cost 22
+    messages 50, early questions 1, retries 12, packets lost 13, duplicated 5
+
+    """
+
+  scenarios.run(main, autostart: false, () => {
+    write_file("prices", example_prices)
+    write_file("outage", example_outage)
+    expect run_command("prices outage") == CommandResult { stdout: expected }
+  })
+}
+
 test "a site that's down from the start catches up when it recovers" with scenarios {
   expected = """
     tick 0: site 1 crashes
