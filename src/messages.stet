@@ -37,6 +37,21 @@ pub fn Stage.must_wait(self, letter: Letter) -> Bool {
     result == (asker.level > @fragment.level)
   }
 
+  // A lower fragment is never kept waiting, and no other is let in unless this site chose it too.
+  claim if letter.message is :connect(level) and @phase != :asleep {
+    (not result) == (level < @fragment.level or @phase == :connecting(letter.edge))
+  }
+
+  // A child's report never waits, and the other half's waits just while this half is searching.
+  claim if letter.message is :report(_) and @phase != :asleep {
+    result == (@parent == letter.edge and @phase == :searching)
+  }
+
+  // Any other message waits only for the site to wake, as all of them do.
+  claim if letter.message is not :question(_) | :connect(_) | :report(_) or @phase == :asleep {
+    result == (@phase == :asleep)
+  }
+
   if @phase == :asleep { return true }
   match letter.message {
     // This site may be in the asker's fragment already, with the news still on its way.

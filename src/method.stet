@@ -38,6 +38,7 @@ pub type State {
   // A chosen link stays chosen, and no search has to look before `first_untested` again.
   claim every method { keeps_marks(old @marks, @marks) }
   claim every edge, mark in @marks { edge >= @first_untested or mark != :untested }
+  claim if @stage.phase is :connecting(edge) { @marks.get(edge) == :chosen }
 
 pub fn State.new(site: Site, take links: List<Link>) -> State {
   proved require every link in links { link.low == site or link.high == site }
@@ -64,7 +65,13 @@ pub fn State.wake(edit self, edit actions: List<Action>) {
     @stage.phase == :finished and actions == old actions
   } else {
     actions == old actions + [:choose(0), :send(0, :connect(@stage.fragment.level))]
+      and @stage.phase == :connecting(0)
   }
+
+  // Waking rejects no link, and changes nothing but the phase and that first choice.
+  claim every edge, mark in old @marks { @marks[edge] != :rejected or mark == :rejected }
+  claim @stage == Stage { ..old @stage, phase: @stage.phase }
+  claim @best == old @best and @asked == old @asked and @reports_due == old @reports_due
 
   if @stage.phase != :asleep { return }
   if @links.is_empty() { @finish(edit actions) } else { @connect(0, edit actions) }
@@ -75,6 +82,7 @@ pub fn State.handle(edit self, letter: Letter, edit actions: List<Action>) {
   claim (old actions).is_prefix_of(actions)
   claim announces_choices(old self, self, since(old actions, actions))
   claim follows_initiates(old self, letter, self, since(old actions, actions))
+  claim tells_no_others(letter, self, since(old actions, actions))
   claim welcomes(old self, letter, since(old actions, actions))
   claim asks_cheapest(old self, letter, self, since(old actions, actions))
   claim rejects_inside(old self, letter, self)
@@ -84,6 +92,9 @@ pub fn State.handle(edit self, letter: Letter, edit actions: List<Action>) {
   claim searches_until_done(old self, letter, self)
   claim takes_best(old self, letter, self, since(old actions, actions))
   claim finishes_last(old self, letter, self, since(old actions, actions))
+
+  // Fragments never unite over a link that this site hasn't chosen.
+  claim if letter.message is :connect(_) { @marks.get(letter.edge) == :chosen }
 
   // Whatever ways out the site has heard of in this search, `best` stays the cheapest of them.
   claim every heard: List<WayOut> {
@@ -173,7 +184,9 @@ fn State.enter(
 // Returns how many children there are.
 fn State.tell_children(self, message: Message, edit actions: List<Action>) -> Size {
   claim actions.size == old actions.size + result
-  claim every action in since(old actions, actions) { action is :send(_, sent) and sent == message }
+  claim every action in since(old actions, actions) {
+    action is :send(edge, sent) and sent == message and is_child(self, edge)
+  }
 
   var children: Size = 0
   for edge, mark in @marks {

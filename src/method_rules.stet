@@ -37,6 +37,23 @@ spec fn tells_children(now: State, message: Message, done: [Action]) -> Bool {
   }
 }
 
+spec fn is_child(state: State, edge: Edge) -> Bool {
+  state.marks.get(edge) == :chosen and state.stage.parent != edge
+}
+
+// Apart from a welcome, a site only passes on the fragment that it has just entered. It tells that,
+// or the end, to none but its children.
+spec fn tells_no_others(letter: Letter, now: State, done: [Action]) -> Bool {
+  every action in done {
+    match action {
+      :send(edge, :initiate(fragment, is_searching)) => letter.message is :connect(_)
+        or (letter.message == :initiate(fragment, is_searching) and is_child(now, edge))
+      :send(edge, :finish) => is_child(now, edge)
+      else => true
+    }
+  }
+}
+
 // A lower fragment is taken into this one. An equal one is offered the next level, in a fragment
 // that's named after the link between them, whose lower end announces the merge.
 spec fn welcomes(was: State, letter: Letter, done: [Action]) -> Bool {
