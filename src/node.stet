@@ -10,6 +10,12 @@ pub type Node { pub readonly state: State, pub readonly waiting: List<Letter> = 
     @state.site == (old @state).site and @state.links == (old @state).links
   }
 
+  // The state is never swapped for one that has forgotten a level or a choice.
+  claim every method {
+    @state.stage.fragment.level >= (old @state).stage.fragment.level
+  }
+  claim every method { keeps_marks((old @state).marks, @state.marks) }
+
 // `links` are the site's own, in any order.
 pub fn Node.new(site: Site, take links: List<Link>) -> Node {
   proved require every link in links { link.low == site or link.high == site }
@@ -22,6 +28,11 @@ pub fn Node.is_finished(self) -> Bool { @state.stage.phase == :finished }
 // Waking a site that's awake does nothing.
 pub fn Node.wake(edit self) -> List<Action> {
   claim @state.stage.phase != :asleep
+
+  // All that the site asks for is passed on, in order.
+  claim State.wake called
+  claim every State.wake(actions: done) returned _ { done.is_prefix_of(result) }
+  claim every State.handle(actions: done) returned _ { done.is_prefix_of(result) }
 
   // No waiting message is thrown away or handled twice.
   claim State.handle.calls.size + @waiting.size == old @waiting.size
@@ -46,6 +57,9 @@ pub fn Node.receive(edit self, letter: Letter) -> List<Action> {
   claim every held in old @waiting + [letter] {
     @waiting.has(held) or is_answered(held, @state, result)
   }
+
+  // All that the site asks for is passed on, in order.
+  claim every State.handle(actions: done) returned _ { done.is_prefix_of(result) }
 
   // A message that comes too early is kept, and has no other effect.
   claim if (old @state).stage.must_wait(letter) {
@@ -78,6 +92,7 @@ fn review(
   claim every held in old waiting { waiting.has(held) or State.handle(letter: held) called }
   claim every held in old waiting { waiting.has(held) or is_answered(held, state, actions) }
   claim (old actions).is_prefix_of(actions) and keeps_marks(old state.marks, state.marks)
+  claim every State.handle(actions: done) returned _ { done.is_prefix_of(actions) }
 
   var may_be_ready = state.stage != before
   while may_be_ready {

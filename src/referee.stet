@@ -11,6 +11,7 @@ pub fn Referee.new(map: Network) -> Referee {
   claim result.cheapest.links == forest_of(map.links)
   claim result.cheapest.parts.size == map.site_count()
   claim every site, part in result.cheapest.parts { part == part_of(map.links, site) }
+  claim result.chosen.is_empty()
 
   cheapest = forest.cheapest(map)
   Referee { cheapest, allowed: Set.of(cheapest.links) }
@@ -19,6 +20,11 @@ pub fn Referee.new(map: Network) -> Referee {
 pub fn Referee.witness_choice(edit self, link: Link) {
   // A wrong choice is never passed over, and a right one is never left out.
   claim @cheapest.links.has(link) and @chosen.has(link)
+
+  // The referee never fills in a link for the sites, or forgets one that they chose.
+  claim every other: Link {
+    @chosen.has(other) == (other == link or (old @chosen).has(other))
+  }
 
   if not @allowed.has(link) { panic("a site chose a link that isn't in the cheapest tree") }
   _ = @chosen.add(link)
