@@ -51,12 +51,17 @@ pub fn Channel.send(edit self, message: Message) -> Size {
 
 // Puts a copy of a pending message in flight.
 pub fn Channel.launch_frame(edit self, position: Size) -> Ticket {
+  claim @in_flight.get(result) is some(:frame(frame))
+    and frame.number == @sender.acknowledged + position
+
   @in_flight[@next_ticket] = :frame(@sender.frame(position))
   @next_ticket += 1
   @next_ticket - 1
 }
 
 pub fn Channel.launch_acknowledgment(edit self) -> Ticket {
+  claim @in_flight.get(result) == :acknowledgment(@receiver.delivered)
+
   @in_flight[@next_ticket] = :acknowledgment(@receiver.delivered)
   @next_ticket += 1
   @next_ticket - 1
@@ -73,6 +78,11 @@ pub fn Channel.land(edit self, ticket: Ticket) -> List<Message> {
   // A message is delivered as soon as it lands, if those before it have been.
   claim if (old @in_flight).get(ticket) is some(:frame(frame)) {
     if frame.number == old @receiver.delivered { not result.is_empty() }
+  }
+
+  // An acknowledged message isn't repeated again.
+  claim if (old @in_flight).get(ticket) is some(:acknowledgment(count)) {
+    @sender.acknowledged >= count
   }
 
   match @in_flight.swap_remove(ticket) else panic("a ticket is used once") {

@@ -155,6 +155,20 @@ fn World.deliver(edit self, site: Site, letter: Letter, edit judge: Referee) {
 }
 
 fn World.perform(edit self, site: Site, actions: [Action], edit judge: Referee) {
+  // Each message goes out from this site, and the referee hears of its choices and no others.
+  spec links = (old @nodes)[site].state.links
+  claim every action in actions {
+    match action {
+      :send(way, said) => Transport.send(from: site, edge: way, message: said) called
+      :choose(edge) => links.get(edge) is some(own) and Referee.witness_choice(link: own) called
+      else => true
+    }
+  }
+
+  claim before Referee.witness_choice(_, link) {
+    any action in actions { action is :choose(edge) and links.get(edge) == link }
+  }
+
   for action in actions {
     match action {
       :send(edge, message) => @transport.send(site, edge, message)

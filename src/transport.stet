@@ -150,6 +150,9 @@ pub fn Transport.send(edit self, from: Site, edge: Edge, message: Message) {
 pub fn Transport.next_news(edit self) -> News? {
   claim accounts_for(result, old @lanes, @lanes)
 
+  // A site that's down neither starts nor hears anything.
+  claim if result is some(:started(site) | :delivered(site, _)) { not @is_down[site] }
+
   while @agenda.advance() is some(event) {
     match event {
       :start(site) => if not @is_down[site] { return :started(site) }
