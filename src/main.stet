@@ -67,6 +67,16 @@ fn run(options: Options) -> u8 {
 }
 
 fn main() -> u8 {
+  // Unless its output is lost, a run exits with 0 if every site finished, and otherwise with 1.
+  claim io.with_stdout failed _ or every simulation.run returned outcome {
+    result == if outcome.is_finished() { 0 } else { 1 }
+  }
+
+  claim if io.with_stdout failed _ { result == 101 }
+
+  // A file that was refused never looks like a run.
+  claim if run failed _ { result == 2 }
+
   options = cli.read<Options>("backbone") catch e { return cli.report(e) }
   run(options) catch e { io.report(2, "backbone: {system.unquoted_line(e.message)}") }
 }

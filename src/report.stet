@@ -14,8 +14,7 @@ pub fn describe(map: Network, outcome: Outcome) -> Text {
 
   if not outcome.history.is_empty() { text.add("\n") }
   for part in parts_of(outcome) { text.add("{describe_part(map, outcome, part)}\n") }
-  total = if outcome.is_finished() { "total cost" } else { "unfinished, with a cost so far of" }
-  text.add("{total} {cost(outcome.links)}\n")
+  text.add("{describe_total(outcome)}\n")
   text.add("{describe_traffic(outcome)}\n")
   text
 }
@@ -51,20 +50,35 @@ fn parts_of(outcome: Outcome) -> List<Part> {
     }
   }
 
+  // Each part lists all of the links that were chosen in it, and no others.
+  claim every part in result {
+    every site in part.sites {
+      part.links == links_in(outcome.links, outcome.parts, outcome.parts[site])
+    }
+  }
+
   var parts = Map<Site, Part>()
   for site, lowest in outcome.parts {
     invariant groups(parts, outcome.parts[..site])
+    invariant every _, part in parts { part.links.is_empty() }
 
     parts.get_or_insert(lowest, Part {}).sites.push(site)
   }
 
-  for link in outcome.links {
+  for at, link in outcome.links {
     invariant groups(parts, outcome.parts)
+    invariant every lowest, part in parts {
+      part.links == links_in(outcome.links[..at], outcome.parts, lowest)
+    }
 
     parts[outcome.parts[link.low]].links.push(link)
   }
 
   parts.values()
+}
+
+spec fn links_in(links: [Link], lowest_of: [Site], lowest: Site) -> [Link] {
+  links.filter(link => lowest_of.get(link.low) == lowest)
 }
 
 // Each site is filed under the lowest one in its part, and nowhere else.
@@ -113,6 +127,14 @@ fn cost(links: [Link]) -> i128 {
   var total: i128 = 0
   for link in links { total += link.price }
   total
+}
+
+fn describe_total(outcome: Outcome) -> Text {
+  // A cost is called the total just when every site has finished.
+  claim result.starts_with(if outcome.is_finished() { "total cost " } else { "unfinished, " })
+
+  label = if outcome.is_finished() { "total cost" } else { "unfinished, with a cost so far of" }
+  "{label} {cost(outcome.links)}"
 }
 
 fn describe_traffic(outcome: Outcome) -> Text {
