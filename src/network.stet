@@ -31,6 +31,8 @@ pub spec fn in_order(links: [Link]) -> Bool {
 }
 
 pub fn Link.other_end(self, site: Site) -> Site {
+  require site == @low or site == @high
+
   if site == @low { @high } else { @low }
 }
 
