@@ -61,6 +61,11 @@ pub fn Node.receive(edit self, letter: Letter) -> List<Action> {
   // All that the site asks for is passed on, in order.
   claim every State.handle(actions: done) returned _ { done.is_prefix_of(result) }
 
+  // The site stays as its last step left it.
+  claim if State.handle called {
+    last State.handle(stepped, _, _) returned _ and stepped == @state
+  }
+
   // A message that comes too early is kept, and has no other effect.
   claim if (old @state).stage.must_wait(letter) {
     result.is_empty() and @state == old @state and @waiting == old @waiting + [letter]
@@ -93,6 +98,11 @@ fn review(
   claim every held in old waiting { waiting.has(held) or is_answered(held, state, actions) }
   claim (old actions).is_prefix_of(actions) and keeps_marks(old state.marks, state.marks)
   claim every State.handle(actions: done) returned _ { done.is_prefix_of(actions) }
+  claim if State.handle called {
+    last State.handle(stepped, _, _) returned _ and stepped == state
+  } else {
+    state == old state
+  }
 
   var may_be_ready = state.stage != before
   while may_be_ready {
