@@ -3,6 +3,7 @@
 ## Open questions about the spec
 - **What does a crash destroy?** The spec doesn't say. Here a site saves its place in the method, and its unacknowledged messages, in one step with each message that it handles. A crash loses only its timers, the messages that had arrived out of order, and all that arrives while it's down. A site that forgot its fragment would need a different method from Gallager, Humblet and Spira's.
 - **What if a site never recovers?** Nobody can tell a dead site from a slow one, so its part of the network waits for it. The command reports that part as unfinished, and doesn't build a tree around the site.
+- **Should a tree count as finished if a site never hears so?** A site can finish and then go down for good, with its last message lost. Every link of the tree is chosen by then, but the part is reported as unfinished, with exit code 1. The alternative is to call it finished once either end of the core knows.
 - **Can a price be negative, or two links join the same sites?** Both are refused. With a negative price the cheapest set of links needn't be a tree, and endpoint numbers can't settle a tie between two links with the same ends.
 
 ## Rules that must always hold
@@ -25,6 +26,7 @@
 - A sender keeps to that beat whether or not the far end is up. Retries that could only land while it's down aren't simulated or counted.
 - A part is finished only when every one of its sites has heard so, even if all its links were chosen earlier.
 - A site that goes down for good after it finished still counts as finished. Its part is left unfinished only if one of its last messages was lost, since it can't repeat them.
+- A merge is printed when its lower end hears of it. If that end stays down first, the link is listed with no merge.
 - An unfinished part lists each link that either end has chosen.
 - Parts are printed in order of their lowest site, and each one's links cheapest first. A fragment is named after the link over which its halves merged.
 - The last line's `messages` counts the method's messages once each, while its packets include retries and acknowledgments.
