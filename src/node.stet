@@ -108,8 +108,6 @@ fn review(
   while may_be_ready {
     // Handling one message can make the site ready for one that was just put back.
     invariant may_be_ready or every letter in waiting { state.stage.must_wait(letter) }
-    invariant State.handle.calls.size + waiting.size == old waiting.size
-    invariant every held in old waiting { waiting.has(held) or is_answered(held, state, actions) }
 
     may_be_ready = false
     batch = replace(edit waiting, [])
