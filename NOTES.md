@@ -1,33 +1,38 @@
 # Notes
 
 ## Open questions about the spec
-- **What does a crash destroy?** The spec doesn't say. Here a site saves its place in the method, and its unacknowledged messages, in one step with each message that it handles. A crash loses only its timers, the messages that had arrived out of order, and all that arrives while it's down. A site that forgot its fragment would need a different method from Gallager, Humblet and Spira's.
-- **What if a site never recovers?** Nobody can tell a dead site from a slow one, so its part of the network waits for it. The command reports that part as unfinished, and doesn't build a tree around the site.
-- **Should a tree count as finished if a site never hears so?** A site can finish and then go down for good, with its last message lost. Every link of the tree is chosen by then, but the part is reported as unfinished, with exit code 1. The alternative is to call it finished once either end of the core knows.
-- **Can a price be negative, or two links join the same sites?** Both are refused. With a negative price the cheapest set of links needn't be a tree, and endpoint numbers can't settle a tie between two links with the same ends.
+- **May a site that recovers know when its links changed?** The ticket says only that it learns of the change. Here it also learns the tick of the latest one, and joins the rebuild that began then. If it had only the clock, each recovery would start another build, and changes that share a tick could cost many.
+- **Does a site learn of a change if a later line crashes it at the same tick?** Here it doesn't until it recovers, since a tick's lines all act before anything else. So after `5 cut 1 2` and `5 crash 2`, site 2 is unfinished even if it has no links left.
 
 ## Rules that must always hold
-1. The finished tree is exactly the cheapest one. Equal prices are settled by the lower endpoint number, and then by the higher.
-2. The chosen links never form a cycle, at any stage.
-3. A disconnected network finishes with a separate tree for each part, and no site is left out.
-4. A site acts only on its own links' prices and on what its neighbors tell it.
-5. A question that comes too early waits, and is answered once the site has caught up.
-6. A neighbor's messages are received once each and in order, whatever is lost, repeated, delayed or crashed.
-7. If every crashed site recovers, the run finishes. A tree that isn't finished is never shown as finished.
-8. A site's level never falls, and a link that it has chosen stays chosen.
+1. Whenever changes come, a tree that's shown as finished is exactly the final network's cheapest for that part. Equal prices are settled by the lower endpoint number, and then by the higher.
+2. Neither the chosen links nor the standing ones ever form a cycle, and a finished part's standing links are exactly its tree.
+3. A disconnected network finishes with a separate tree for each part, and no site is left out unless it has retired.
+4. A site acts only on its own links, the clock and what its neighbors tell it.
+5. A question that comes too early waits, and is answered once the site has caught up, unless a change makes the site start over first.
+6. A neighbor's messages are received once each and in order, whatever is lost, repeated, delayed or crashed. Nothing that was sent on a link before its cut arrives afterwards, even if it's added again.
+7. Every part with no site left down finishes. A part is shown as finished only if all its sites have finished since the last change to any of their links.
+8. Only a change can make a site's level fall, or make it give up a link that it has chosen.
 
 ## Other rules
 - Every site starts at tick 0, or when it first recovers if it's down then.
 - In both files, a line may end with LF, CR LF or CR.
 - A script's lines may be in any order. Those for the same tick act in the order that they're written, and before anything else at that tick.
 - A script is refused if it names an unknown site, crashes one that's down or recovers one that's up. A price list is refused if it links a site to itself.
-- Packets that a site sent before it crashed still arrive.
+- A negative price, or a second link between the same sites, is refused in either file.
+- A site saves its place in the method, and its unacknowledged messages, with each step. A crash loses only its timers, the messages that had arrived out of order, and all that arrives while it's down.
+- A site that's left down can hold up its part, until it's retired or cut off.
+- Packets that a site sent before it crashed still arrive. Those on a link that's cut count as lost.
+- Changes at tick 0 are made before any site starts. At a later tick, the changed links' ends start over once, after that tick's last line, or when they recover.
+- Any other site starts over when a message of the newer build first reaches it, and ignores those of older builds. So a change rebuilds its whole part, and the history drops even the links that are then chosen again.
+- A site that starts over gives up all its links, including any that only the other end had chosen. A merge or join over a link that one end has already given up isn't printed.
 - A sender repeats all of its unacknowledged messages when the slowest round trip has passed since it last sent on that link, and as soon as it recovers.
 - A sender keeps to that beat whether or not the far end is up. Retries that could only land while it's down aren't simulated or counted.
 - A part is finished only when every one of its sites has heard so, even if all its links were chosen earlier.
 - A site that goes down for good after it finished still counts as finished. Its part is left unfinished only if one of its last messages was lost, since it can't repeat them.
 - A merge is printed when its lower end hears of it. If that end stays down first, the link is listed with no merge.
-- An unfinished part lists each link that either end has chosen.
+- An unfinished part lists each link that either end has chosen and neither has given up, at its final price. Some may be left from before a change.
+- The difference from the price list matches links by their ends, so one that was cut and added again counts as kept.
 - Parts are printed in order of their lowest site, and each one's links cheapest first. A fragment is named after the link over which its halves merged.
 - The last line's `messages` counts the method's messages once each, while its packets include retries and acknowledgments.
 - A loss of 100% is refused, since no run could finish.
