@@ -2,15 +2,18 @@
 import ./input { BadLine, whole_number }
 import ./network { Network, Site, find_site }
 
-pub type Change = crash | recover
+pub type Happening = crash(Site) | recover(Site)
 pub type Tick = Int where it >= 0
-pub data Incident { tick: Tick, change: Change, site: Site }
+pub data Incident { tick: Tick, what: Happening }
 
 // The last that the script does to this site is to crash it.
 pub spec fn is_left_down(incidents: [Incident], site: Int) -> Bool {
   last = incidents.last() else return false
-  if last.site == site { return last.change == :crash }
-  is_left_down(incidents[..incidents.size - 1], site)
+  match last.what {
+    :crash(other) if other == site => true
+    :recover(other) if other == site => false
+    else => is_left_down(incidents[..incidents.size - 1], site)
+  }
 }
 
 // For each site, whether it's down once all of these incidents have happened.
@@ -19,7 +22,13 @@ pub fn left_down(incidents: [Incident], site_count: Size) -> List<Bool> {
   claim every site, is_down in result { is_down == is_left_down(incidents, site) }
 
   var down = List.filled(site_count, false)
-  for incident in incidents { down[incident.site] = incident.change == :crash }
+  for incident in incidents {
+    match incident.what {
+      :crash(site) => down[site] = true
+      :recover(site) => down[site] = false
+    }
+  }
+
   down
 }
 
@@ -33,14 +42,15 @@ pub fn parse(text: Str, map: Network) -> List<Incident> {
   lines.sort_by(((_, incident)) => incident.tick)
   var is_down = List.filled(map.site_count(), false)
   for (line_number, incident) in lines {
-    goes_down = incident.change == :crash
-    if is_down[incident.site] == goes_down {
+    :crash(site) | :recover(site) = incident.what
+    goes_down = incident.what is :crash(_)
+    if is_down[site] == goes_down {
       state = if goes_down { "down" } else { "up" }
-      reason = "site {map.numbers[incident.site]} is already {state} at tick {incident.tick}"
+      reason = "site {map.numbers[site]} is already {state} at tick {incident.tick}"
       fail BadLine { line_number, reason }
     }
 
-    is_down[incident.site] = goes_down
+    is_down[site] = goes_down
   }
 
   lines.map(((_, incident)) => incident)
@@ -48,12 +58,12 @@ pub fn parse(text: Str, map: Network) -> List<Incident> {
 
 fn parse_incident(words: [Str], map: Network, line_number: Int) -> Incident {
   misshapen = BadLine { line_number, reason: "expected TICK crash SITE, or TICK recover SITE" }
-  [tick_word, change_word, site_word] = words else fail misshapen
-  change = Change.from_name(change_word) else fail misshapen
+  [tick_word, verb, site_word] = words else fail misshapen
+  if verb is not "crash" | "recover" { fail misshapen }
   tick = whole_number(tick_word, "a tick", line_number)
   number = whole_number(site_word, "a site", line_number)
   site = find_site(map.numbers, number)
     else fail BadLine { line_number, reason: "site {number} isn't in the price list" }
 
-  Incident { tick, change, site }
+  Incident { tick, what: if verb == "crash" { :crash(site) } else { :recover(site) } }
 }

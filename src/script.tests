@@ -9,9 +9,9 @@ fn refusal(text: Str) -> Text {
 
 test "incidents are put in order of time, and then of lines" {
   expect parse("20 recover 9\n# storm\n5 crash 9\n5 crash 4", pair()) == [
-    Incident { tick: 5, change: :crash, site: 1 },
-    Incident { tick: 5, change: :crash, site: 0 },
-    Incident { tick: 20, change: :recover, site: 1 },
+    Incident { tick: 5, what: :crash(1) },
+    Incident { tick: 5, what: :crash(0) },
+    Incident { tick: 20, what: :recover(1) },
   ]
 }
 

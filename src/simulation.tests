@@ -88,9 +88,9 @@ fn random_outages(edit rng: random.Rng, map: Network) -> List<Incident> {
   for site in 0..map.site_count() {
     var tick = 0
     for _ in 0..rng.below(4) {
-      for change in script.Change.all {
+      for what in [script.Happening.crash(site), :recover(site)] {
         tick += rng.below([2, 50, 600][rng.below(3)])
-        incidents.push(Incident { tick, change, site })
+        incidents.push(Incident { tick, what })
       }
     }
   }
@@ -128,7 +128,7 @@ test "a site that stays down holds up only its own part" (seed: Int, tick: u8) {
   var rng = random.new(seed)
   map = random_network(edit rng, 12)
   victim = rng.below(map.site_count())
-  incidents = [Incident { tick, change: :crash, site: victim }]
+  incidents = [Incident { tick, what: :crash(victim) }]
   outcome = run(map, incidents, Conditions { ..rough, seed })
   model = model_forest(map.site_count(), map.links)
   expect outcome.links.all(link => model.has(link))
@@ -146,7 +146,12 @@ test "a script that's cut short holds up only the parts where it leaves a site d
 
   // A site's crashes and recoveries take turns.
   sites = List.filled_by(map.site_count(), site => site)
-  down = sites.filter(site => incidents.count(incident => incident.site == site) % 2 == 1)
+  down = sites.filter(site => {
+    turns =
+      incidents.count(incident => incident.what == :crash(site) or incident.what == :recover(site))
+    turns % 2 == 1
+  })
+
   for site, part in outcome.parts {
     expect outcome.is_down[site] == down.has(site)
     expect outcome.finished_at[site] is not none or down.any(other => outcome.parts[other] == part)

@@ -23,7 +23,7 @@ type LaneId = Size
 
 fn opposite(lane: LaneId) -> LaneId { lane ^ 1 }
 
-type Event = start(Site) | incident(Incident) | land(LaneId, Ticket) | retry(LaneId)
+type Event = start(Site) | incident(at: Size) | land(LaneId, Ticket) | retry(LaneId)
 
 // Something that has happened at a site.
 pub type News =
@@ -36,6 +36,7 @@ pub type Transport {
   conditions: Conditions,
   rng: random.Rng,
   agenda: Agenda<Event>,
+  incidents: List<Incident>,
   lanes: List<Lane>,
   outgoing: List<List<LaneId>>,  // for each site, by edge
   upcoming: List<Deque<Tick>>,   // for each site, when the script will next crash or recover it
@@ -111,9 +112,10 @@ pub fn Transport.new(map: Network, incidents: [Incident], conditions: Conditions
 
   // The script is added first, so it acts before anything else at the same tick.
   var agenda = Agenda.new<Event>(), upcoming = List.filled(map.site_count(), Deque<Tick>())
-  for incident in incidents {
-    agenda.add(incident.tick, :incident(incident))
-    upcoming[incident.site].push_back(incident.tick)
+  for at, incident in incidents {
+    agenda.add(incident.tick, :incident(at))
+    :crash(site) | :recover(site) = incident.what
+    upcoming[site].push_back(incident.tick)
   }
 
   for site in 0..map.site_count() { agenda.add(0, :start(site)) }
@@ -124,6 +126,7 @@ pub fn Transport.new(map: Network, incidents: [Incident], conditions: Conditions
     conditions,
     rng,
     agenda,
+    incidents,
     lanes,
     outgoing,
     upcoming,
@@ -156,12 +159,9 @@ pub fn Transport.next_news(edit self) -> News? {
   while @agenda.advance() is some(event) {
     match event {
       :start(site) => if not @is_down[site] { return :started(site) }
-      :incident(incident) => {
-        @upcoming[incident.site].pop_front()
-        return match incident.change {
-          :crash => @crash(incident.site)
-          :recover => @recover(incident.site)
-        }
+      :incident(at) => return match @incidents[at].what {
+        :crash(site) => @crash(site)
+        :recover(site) => @recover(site)
       }
       :land(lane, ticket) => if @land(lane, ticket) is some(news) { return news }
       :retry(lane) => if @lanes[lane].retry_at == @now() { @retry(lane) }
@@ -259,6 +259,7 @@ fn first_try_to_reach(tick: Tick, now: Time, max_delay: Delay) -> Time {
 }
 
 fn Transport.crash(edit self, site: Site) -> News {
+  @upcoming[site].pop_front()
   @is_down[site] = true
   for lane in copy @outgoing[site] {
     @lanes[lane].retry_at = none
@@ -269,6 +270,7 @@ fn Transport.crash(edit self, site: Site) -> News {
 }
 
 fn Transport.recover(edit self, site: Site) -> News {
+  @upcoming[site].pop_front()
   @is_down[site] = false
   for lane in copy @outgoing[site] { @retry(lane) }
   :recovered(site)

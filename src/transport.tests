@@ -68,7 +68,10 @@ fn flapping(edit rng: random.Rng, max_delay: Int) -> List<Incident> {
     var tick = 0
     for turn in 0..rng.below(12) {
       tick += rng.below([2, 3 * max_delay, 10 * max_delay][rng.below(3)])
-      incidents.push(Incident { tick, change: script.Change.all[turn % 2], site })
+      incidents.push(Incident {
+        tick,
+        what: if turn % 2 == 0 { :crash(site) } else { :recover(site) },
+      })
     }
   }
 
@@ -76,8 +79,8 @@ fn flapping(edit rng: random.Rng, max_delay: Int) -> List<Incident> {
 }
 
 fn is_up(incidents: [Incident], site: Site, tick: Int) -> Bool {
-  latest = incidents.filter(incident => incident.site == site and incident.tick <= tick)
-  latest.last()?.change != :crash
+  past = incidents.filter(incident => incident.tick <= tick).map(incident => incident.what)
+  past.last_where(what => what == :crash(site) or what == :recover(site)) is not some(:crash(_))
 }
 
 // A model of site 0 as a real sender, which can't tell whether site 1 is up. These are the ticks at
@@ -86,7 +89,7 @@ fn model_tries(incidents: [Incident], max_delay: Int) -> List<Int> {
   round_trip = 2 * max_delay
   var tries: List<Int> = [0], latest = 0
   for tick in 0..=(incidents.last()?.tick else 0) + round_trip + 1 {
-    has_recovered = incidents.has(Incident { tick, change: :recover, site: 0 })
+    has_recovered = incidents.has(Incident { tick, what: :recover(0) })
     if has_recovered or (is_up(incidents, 0, tick) and tick - latest > round_trip) {
       tries.push(tick)
       latest = tick
