@@ -18,6 +18,12 @@ pub type Message =
   | change_root                             // the cheapest way out is on your side, so connect
   | finish                                  // there's no way out, so the tree is complete
 
+// Names a build, by the tick of the changes that called for it. The first build's is 0.
+pub type Epoch = Int where it >= 0
+
+// A message as it travels, with the build that it belongs to.
+pub data Stamped { epoch: Epoch, message: Message }
+
 // A message, and the link that it came by.
 pub data Letter { edge: Edge, message: Message }
 

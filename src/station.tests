@@ -1,0 +1,46 @@
+import ./messages { Fragment, Message }
+
+// Site 1's links, cheapest first, are to sites 0 and 2.
+const to_0 = Link { price: 1, low: 0, high: 1 }
+const to_2 = Link { price: 5, low: 1, high: 2 }
+const pair = Fragment { level: 1, core: to_0 }
+
+fn Station.hear(edit self, edge: Edge, epoch: Epoch, message: Message) -> List<Action> {
+  @receive(edge, Stamped { epoch, message })
+}
+
+// Site 1, once it has merged with site 0 in the first build.
+fn merged_station() -> Station {
+  var station = Station(Node(1, [to_0, to_2]))
+  _ = station.wake()
+  expect station.hear(0, 0, :connect(0)) == [:send(0, :initiate(pair, true))]
+  expect station.hear(0, 0, :initiate(pair, true)) == [:send(1, :question(pair))]
+  station
+}
+
+test "a site whose links change starts alone, and ignores the earlier build" {
+  var station = merged_station()
+  expect station.start_over(7, [to_2]) == [:choose(0), :send(0, :connect(0))]
+  expect station.hear(0, 0, :finish) == [] and not station.node.is_finished()
+  expect station.start_over(9, []) == [] and station.node.is_finished()
+}
+
+test "a later build's message makes a site start over, and is then handled" {
+  var station = merged_station()
+  expect station.hear(0, 7, :connect(0))
+    == [:choose(0), :send(0, :connect(0)), :send(0, :initiate(pair, true))]
+  expect station.epoch == 7
+}
+
+test "a question counts as early just when it's kept waiting" {
+  var station = merged_station()
+  question = Stamped {
+    epoch: each(0, 7, 9),
+    message: :question(Fragment { ..pair, level: each(1, 2) }),
+  }
+
+  if each(false, true) { _ = station.start_over(7, [to_0, to_2]) }
+  is_early = station.is_early_question(1, question)
+  _ = station.receive(1, question)
+  expect is_early == not station.node.waiting.is_empty()
+}
