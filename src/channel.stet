@@ -1,6 +1,6 @@
 // One direction of a simulated link: its two ends, and the packets that are between them. The
 // caller may launch, lose and land packets in any order, and the claims hold whatever it does.
-import ./messages { Message }
+import ./messages { Stamped }
 import ./retry { Frame, Receiver, Sender }
 
 // Frames travel toward the receiver, and acknowledgments travel back.
@@ -14,7 +14,7 @@ pub type Channel {
   pub readonly receiver: Receiver = Receiver(),
   pub readonly in_flight: Map<Ticket, Packet> = Map(),
   next_ticket: Ticket = 0,
-  pub readonly sent: ProofOnly<List<Message>> = proof_only([]),
+  pub readonly sent: ProofOnly<List<Stamped>> = proof_only([]),
 }
   // The sender still holds every message that hasn't been delivered.
   claim @sender.acknowledged <= @receiver.delivered <= @sent.size
@@ -31,7 +31,7 @@ pub type Channel {
   claim every method except [send] { @sent == old @sent }
   claim every method except [land] { @receiver.delivered == old @receiver.delivered }
 
-spec fn is_genuine(number: Int, message: Message, sent: [Message]) -> Bool {
+spec fn is_genuine(number: Int, message: Stamped, sent: [Stamped]) -> Bool {
   0 <= number < sent.size and sent[number] == message
 }
 
@@ -42,7 +42,7 @@ pub fn Channel.new() -> Channel {
 }
 
 // Queues a message, and returns its position among the pending ones.
-pub fn Channel.send(edit self, message: Message) -> Size {
+pub fn Channel.send(edit self, message: Stamped) -> Size {
   claim @sent == old @sent + [message] and @receiver.delivered == old @receiver.delivered
 
   @sent = proof_only(@sent + [message])
@@ -70,7 +70,7 @@ pub fn Channel.launch_acknowledgment(edit self) -> Ticket {
 pub fn Channel.lose(edit self, ticket: Ticket) { _ = @in_flight.swap_remove(ticket) }
 
 // Hands a packet to the end that it's for, and returns the messages that it delivers.
-pub fn Channel.land(edit self, ticket: Ticket) -> List<Message> {
+pub fn Channel.land(edit self, ticket: Ticket) -> List<Stamped> {
   // What's delivered is exactly what was sent next: nothing is skipped, repeated or reordered.
   claim @sent == old @sent and old @receiver.delivered <= @receiver.delivered
   claim result == @sent[old @receiver.delivered..@receiver.delivered]

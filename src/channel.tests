@@ -1,4 +1,5 @@
-fn numbered(count: Size) -> List<Message> { List.filled_by(count, n => Message.connect(n)) }
+fn nth(number: Size) -> Stamped { Stamped { epoch: 0, message: :connect(number) } }
+fn numbered(count: Size) -> List<Stamped> { List.filled_by(count, n => nth(n)) }
 
 fn channel_with(count: Size) -> Channel {
   var channel = Channel()
@@ -6,7 +7,7 @@ fn channel_with(count: Size) -> Channel {
   channel
 }
 
-fn Channel.carry_frame(edit self, position: Size) -> List<Message> {
+fn Channel.carry_frame(edit self, position: Size) -> List<Stamped> {
   ticket = @launch_frame(position)
   @land(ticket)
 }
@@ -27,22 +28,22 @@ test "an early frame that's lost in a crash is still pending" {
   var channel = channel_with(2)
   expect channel.carry_frame(1) == []
   channel.crash_receiver()
-  expect channel.carry_frame(0) == [:connect(0)]
+  expect channel.carry_frame(0) == [nth(0)]
   channel.carry_acknowledgment()
-  expect channel.sender.pending == [:connect(1)]
-  expect channel.carry_frame(0) == [:connect(1)]
+  expect channel.sender.pending == [nth(1)]
+  expect channel.carry_frame(0) == [nth(1)]
 }
 
 type Step = send | launch(u8) | acknowledge | lose(u8) | land(u8) | crash
 
 test "after any faults, one clean retry delivers the rest, in order" (steps: List<Step>) {
-  var channel = channel_with(3), sent = 3, delivered = List<Message>()
+  var channel = channel_with(3), sent = 3, delivered = List<Stamped>()
   for step in steps {
     tickets = channel.in_flight.keys()
     pending = channel.sender.pending.size
     match step {
       :send => {
-        _ = channel.send(:connect(sent))
+        _ = channel.send(nth(sent))
         sent += 1
       }
       :launch(pick) => if pending > 0 { _ = channel.launch_frame(Int(pick) % pending) }

@@ -1,17 +1,17 @@
 // The two ends of a stream of messages over a link that loses, repeats and reorders packets. The
 // sender numbers its messages, and repeats each until it's acknowledged. The receiver passes them
 // on in the order of their numbers.
-import ./messages { Message }
+import ./messages { Stamped }
 
-pub data Frame { number: Size, message: Message }
+pub data Frame { number: Size, message: Stamped }
 
 // All of this survives a crash.
-pub type Sender { pub readonly acknowledged: Size = 0, pub readonly pending: List<Message> = [] }
+pub type Sender { pub readonly acknowledged: Size = 0, pub readonly pending: List<Stamped> = [] }
 
 pub fn Sender.new() -> Sender { Sender {} }
 
 // Returns the message's position among the pending ones.
-pub fn Sender.push(edit self, message: Message) -> Size {
+pub fn Sender.push(edit self, message: Stamped) -> Size {
   @pending.push(message)
   @pending.size - 1
 }
@@ -30,20 +30,20 @@ pub fn Sender.acknowledge(edit self, count: Size) {
 // `delivered` survives a crash. `early` holds the frames that overtook another, and doesn't.
 pub type Receiver {
   pub readonly delivered: Size = 0,
-  pub readonly early: Map<Size, Message> = Map(),
+  pub readonly early: Map<Size, Stamped> = Map(),
 }
 
 pub fn Receiver.new() -> Receiver { Receiver {} }
 
 // Returns the messages that are next in order, now that this frame has come.
-pub fn Receiver.accept(edit self, frame: Frame) -> List<Message> {
+pub fn Receiver.accept(edit self, frame: Frame) -> List<Stamped> {
   if frame.number < @delivered { return [] }
   if frame.number > @delivered {
     @early[frame.number] = frame.message
     return []
   }
 
-  var ready: List<Message> = [frame.message]
+  var ready: List<Stamped> = [frame.message]
   @delivered += 1
   while @early.swap_remove(@delivered) is some(message) {
     ready.push(message)

@@ -2,12 +2,13 @@
 import ./agenda { Time }
 import ./forest { forest_of, part_of }
 import ./forest_proofs { has_no_cycle, never_has_a_cycle, same_parts }
-import ./messages { Fragment, Letter }
+import ./messages { Edge, Fragment, Stamped }
 import ./method { Action }
 import ./network { Link, Network, Site, links_at }
 import ./node { Node }
 import ./referee { Referee }
 import ./script { Incident, is_left_down, left_down }
+import ./station { Station }
 import ./transport { Conditions, Traffic, Transport }
 
 pub type Milestone =
@@ -39,15 +40,15 @@ pub fn Outcome.is_finished(self) -> Bool {
 }
 
 type World {
-  nodes: List<Node>,
+  stations: List<Station>,
   transport: Transport,
   finished_at: List<Time?>,
   history: List<Entry> = [],
   early_questions: Int = 0,
 }
   // The nodes and the transport agree on which link each edge stands for.
-  claim every site, node in @nodes {
-    node.state.site == site and node.state.links == links_at(@transport.links, site)
+  claim every site, station in @stations {
+    station.node.state.site == site and station.node.state.links == links_at(@transport.links, site)
   }
 
 pub fn run(map: Network, incidents: [Incident], conditions: Conditions) -> Outcome {
@@ -92,7 +93,9 @@ pub fn run(map: Network, incidents: [Incident], conditions: Conditions) -> Outco
         world.record(:recovery(site))
         world.wake(site, edit judge)  // It may have been down from the start.
       }
-      :delivered(site, letters) => for letter in letters { world.deliver(site, letter, edit judge) }
+      :delivered(site, edge, batch) => for stamped in batch {
+        world.deliver(site, edge, stamped, edit judge)
+      }
     }
   }
 
@@ -134,32 +137,32 @@ fn World.new(map: Network, incidents: [Incident], conditions: Conditions) -> Wor
   claim result.transport.links == map.links
 
   World {
-    nodes: nodes_for(map),
+    stations: nodes_for(map).map(node => Station(node)),
     transport: Transport(map, incidents, conditions),
     finished_at: List.filled(map.site_count(), none),
   }
 }
 
 fn World.wake(edit self, site: Site, edit judge: Referee) {
-  actions = @nodes[site].wake()
+  actions = @stations[site].wake()
   @perform(site, actions, edit judge)
 }
 
-fn World.deliver(edit self, site: Site, letter: Letter, edit judge: Referee) {
-  if letter.message is :question(_) and @nodes[site].state.stage.must_wait(letter) {
-    @early_questions += 1
-  }
-
-  actions = @nodes[site].receive(letter)
+fn World.deliver(edit self, site: Site, edge: Edge, stamped: Stamped, edit judge: Referee) {
+  if @stations[site].is_early_question(edge, stamped) { @early_questions += 1 }
+  actions = @stations[site].receive(edge, stamped)
   @perform(site, actions, edit judge)
 }
 
 fn World.perform(edit self, site: Site, actions: [Action], edit judge: Referee) {
   // Each message goes out from this site, and the referee hears of its choices and no others.
-  spec links = (old @nodes)[site].state.links
+  spec links = (old @stations)[site].node.state.links
   claim every action in actions {
     match action {
-      :send(way, said) => Transport.send(from: site, edge: way, message: said) called
+      :send(way, said) => Transport.send(from: site, edge: way, message: Stamped {
+        epoch: (old @stations)[site].epoch,
+        message: said,
+      }) called
       :choose(edge) => links.get(edge) is some(own) and Referee.witness_choice(link: own) called
       else => true
     }
@@ -169,19 +172,20 @@ fn World.perform(edit self, site: Site, actions: [Action], edit judge: Referee) 
     any action in actions { action is :choose(edge) and links.get(edge) == link }
   }
 
+  epoch = @stations[site].epoch
   for action in actions {
     match action {
-      :send(edge, message) => @transport.send(site, edge, message)
-      :choose(edge) => judge.witness_choice(@nodes[site].state.links[edge])
-      :merge(edge, level) => @record(:merge(@nodes[site].state.links[edge], level))
+      :send(edge, message) => @transport.send(site, edge, Stamped { epoch, message })
+      :choose(edge) => judge.witness_choice(@stations[site].node.state.links[edge])
+      :merge(edge, level) => @record(:merge(@stations[site].node.state.links[edge], level))
       :absorb(edge, level, host) => {
-        link = @nodes[site].state.links[edge]
+        link = @stations[site].node.state.links[edge]
         @record(:join(link, link.other_end(site), level, host))
       }
     }
   }
 
-  if @nodes[site].is_finished() and @finished_at[site] is none {
+  if @stations[site].node.is_finished() and @finished_at[site] is none {
     @finished_at[site] = @transport.now()
   }
 }

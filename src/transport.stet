@@ -3,7 +3,7 @@
 import random
 import ./agenda { Agenda, Time }
 import ./channel { Channel, Ticket }
-import ./messages { Edge, Letter, Message }
+import ./messages { Edge, Stamped }
 import ./network { Link, Network, Site, links_at }
 import ./script { Incident, Tick }
 
@@ -30,7 +30,7 @@ pub type News =
   | started(Site)
   | crashed(Site)
   | recovered(Site)
-  | delivered(Site, List<Letter>)  // in the order that they were sent
+  | delivered(Site, Edge, List<Stamped>)  // in the order that they were sent
 
 pub type Transport {
   conditions: Conditions,
@@ -82,15 +82,13 @@ spec fn Lane.delivered(self) -> Int { @channel.receiver.delivered }
 // Whether the news has exactly the messages that have just been counted as delivered, in order, and
 // is addressed to the far end of their lane.
 spec fn accounts_for(news: News?, was: [Lane], now: [Lane]) -> Bool {
-  some(:delivered(site, letters)) = news else return same_delivered(was, now, but: none)
+  some(:delivered(site, edge, batch)) = news else return same_delivered(was, now, but: none)
   any id, lane in now {
     same_delivered(was, now, but: id)
       and site == lane.to
-      and lane.delivered() == was[id].delivered() + letters.size
-      and every at, letter in letters {
-        letter.edge == lane.edge
-          and lane.channel.sent.get(was[id].delivered() + at) == letter.message
-      }
+      and edge == lane.edge
+      and lane.delivered() == was[id].delivered() + batch.size
+      and every at, message in batch { lane.channel.sent.get(was[id].delivered() + at) == message }
   }
 }
 
@@ -137,7 +135,7 @@ pub fn Transport.new(map: Network, incidents: [Incident], conditions: Conditions
 
 pub fn Transport.now(self) -> Time { @agenda.now }
 
-pub fn Transport.send(edit self, from: Site, edge: Edge, message: Message) {
+pub fn Transport.send(edit self, from: Site, edge: Edge, message: Stamped) {
   spec id = (old @outgoing)[from][edge]
   claim same_sent(old @lanes, @lanes, but: id)
   claim @lanes[id].channel.sent == (old @lanes)[id].channel.sent + [message]
@@ -154,7 +152,7 @@ pub fn Transport.next_news(edit self) -> News? {
   claim accounts_for(result, old @lanes, @lanes)
 
   // A site that's down neither starts nor hears anything.
-  claim if result is some(:started(site) | :delivered(site, _)) { not @is_down[site] }
+  claim if result is some(:started(site) | :delivered(site, _, _)) { not @is_down[site] }
 
   while @agenda.advance() is some(event) {
     match event {
@@ -203,8 +201,7 @@ fn Transport.land(edit self, lane: LaneId, ticket: Ticket) -> News? {
   // Even a repeat is acknowledged, since the first acknowledgment may have been lost.
   if is_frame { @transmit(lane, channel => channel.launch_acknowledgment()) }
   if delivered.is_empty() { return none }
-  edge = @lanes[lane].edge
-  :delivered(site, delivered.map(message => Letter { edge, message }))
+  :delivered(site, @lanes[lane].edge, delivered)
 }
 
 // This outlasts the slowest round trip, so nothing is sent again unless a packet went missing.

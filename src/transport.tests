@@ -2,23 +2,25 @@ import random
 import ./prices
 import ./script
 
+fn nth(number: Size) -> Stamped { Stamped { epoch: number, message: :connect(number) } }
+
 // Site 0 sends five messages to site 2, which is its dearer link and site 2's cheaper one.
 fn sending(conditions: Conditions, incidents: Str = "") -> Transport {
   map = prices.parse("0 1 1\n0 2 2\n1 2 3")
   var transport = Transport(map, script.parse(incidents, map), conditions)
-  for n in 0..5 { transport.send(0, 1, :connect(n)) }
+  for n in 0..5 { transport.send(0, 1, nth(n)) }
   transport
 }
 
 fn expect_all_delivered(edit transport: Transport) {
-  var letters = List<Letter>()
+  var received = List<Stamped>()
   while transport.next_news() is some(news) {
-    :delivered(site, batch) = news else continue
-    expect site == 2 and not transport.is_down[2]
-    letters += batch
+    :delivered(site, edge, batch) = news else continue
+    expect site == 2 and edge == 0 and not transport.is_down[2]
+    received += batch
   }
 
-  expect letters == List.filled_by(5, n => Letter { edge: 0, message: :connect(n) })
+  expect received == List.filled_by(5, n => nth(n))
 }
 
 test "messages arrive once and in order, however bad the link" (conditions: Conditions) {
@@ -57,7 +59,7 @@ test "messages outlast a crash of either end, or of both" (seed: Int) {
 test "a site that's down sends nothing" {
   conditions = Conditions { loss: 50, duplication: 0, max_delay: 6, seed: 1 }
   var transport = sending(conditions, "1 crash 0\n1 crash 2\n50 recover 2")
-  while transport.next_news() is some(news) { expect news is not :delivered(_, _) }
+  while transport.next_news() is some(news) { expect news is not :delivered(_, _, _) }
   expect transport.traffic.retries == 0
 }
 
@@ -101,9 +103,9 @@ fn model_tries(incidents: [Incident], max_delay: Int) -> List<Int> {
 
 fn arrival(incidents: [Incident], conditions: Conditions) -> Time? {
   var transport = Transport(prices.parse("0 1 1"), incidents, conditions)
-  transport.send(0, 0, :accept)
+  transport.send(0, 0, nth(0))
   while transport.next_news() is some(news) {
-    if news is :delivered(_, _) { return transport.now() }
+    if news is :delivered(_, _, _) { return transport.now() }
   }
 
   none
