@@ -4,7 +4,7 @@ import random
 import ./agenda { Agenda, Time }
 import ./channel { Channel, Ticket }
 import ./messages { Edge, Stamped }
-import ./network { Link, Network, Site, links_at }
+import ./network { Ends, Link, Network, Site, links_at }
 import ./script { Incident, Tick }
 
 // No number of retries could get through a loss of 100%.
@@ -15,8 +15,17 @@ pub data Conditions { loss: Loss, duplication: Percent, max_delay: Delay, seed: 
 
 pub data Traffic { messages: Int = 0, retries: Int = 0, lost: Int = 0, duplicated: Int = 0 }
 
-// One direction of a link. `edge` is what the receiving site calls that link.
-type Lane { from: Site, to: Site, edge: Edge, channel: Channel = Channel(), retry_at: Time? = none }
+// One direction of a link. `edge` is what the receiving site calls that link, and is none once the
+// link has been cut.
+type Lane {
+  from: Site,
+  to: Site,
+  edge: Edge? = none,
+  channel: Channel = Channel(),
+  retry_at: Time? = none,
+}
+
+fn Lane.is_cut(self) -> Bool { @edge is none }
 
 // Each link's two lanes are next to each other.
 type LaneId = Size
@@ -38,19 +47,29 @@ pub type Transport {
   agenda: Agenda<Event>,
   incidents: List<Incident>,
   lanes: List<Lane>,
-  outgoing: List<List<LaneId>>,  // for each site, by edge
-  upcoming: List<Deque<Tick>>,   // for each site, when the script will next crash or recover it
+  first_lanes: Map<Ends, LaneId>,  // for each link, the lane from its lower end
+  outgoing: List<List<LaneId>>,    // for each site, by edge
+  upcoming: List<Deque<Tick>>,     // for each site, when the script will next crash or recover it
   pub readonly is_down: List<Bool>,
   pub readonly traffic: Traffic = Traffic {},
   pub readonly links: ProofOnly<List<Link>>,
 }
   claim is_wired(@links, @lanes, @outgoing)
-  claim every method { @links == old @links }
+  claim is_indexed(@lanes, @first_lanes)
+  claim every _, id in @first_lanes { not @lanes[id].is_cut() and not @lanes[id + 1].is_cut() }
+  claim every method except [rewire] { @links == old @links }
+
+  // A lane that has been cut is never used for a link again.
+  claim every method {
+    every id, lane in old @lanes {
+      if lane.is_cut() { @lanes.get(id) is some(now) and now.is_cut() }
+    }
+  }
 
   // Whatever the script and the timers do, only `send` changes what was sent, and only a landing
   // changes the count delivered. `transmit` runs its caller's code, so the caller answers for it.
-  claim every method except [send, transmit] { same_sent(old @lanes, @lanes, but: none) }
-  claim every method except [next_news, land, transmit] {
+  claim every method except [send, transmit, rewire] { same_sent(old @lanes, @lanes, but: none) }
+  claim every method except [next_news, land, transmit, rewire] {
     same_delivered(old @lanes, @lanes, but: none)
   }
 
@@ -62,8 +81,17 @@ spec fn is_wired(links: [Link], lanes: [Lane], outgoing: [List<LaneId>]) -> Bool
       lanes.get(ids[edge]) is some(lane)
         and lane.from == site
         and lane.to == link.low + link.high - site
-        and links_at(links, lane.to).get(lane.edge) == link
+        and lane.edge is some(arrival)
+        and links_at(links, lane.to).get(arrival) == link
     }
+  }
+}
+
+spec fn is_indexed(lanes: [Lane], first_lanes: Map<Ends, LaneId>) -> Bool {
+  every ends, id in first_lanes {
+    id + 1 < lanes.size
+      and (lanes[id].from, lanes[id].to) == (ends.low, ends.high)
+      and (lanes[id + 1].from, lanes[id + 1].to) == (ends.high, ends.low)
   }
 }
 
@@ -86,7 +114,7 @@ spec fn accounts_for(news: News?, was: [Lane], now: [Lane]) -> Bool {
   any id, lane in now {
     same_delivered(was, now, but: id)
       and site == lane.to
-      and edge == lane.edge
+      and lane.edge == edge
       and lane.delivered() == was[id].delivered() + batch.size
       and every at, message in batch { lane.channel.sent.get(was[id].delivered() + at) == message }
   }
@@ -96,17 +124,8 @@ spec fn accounts_for(news: News?, was: [Lane], now: [Lane]) -> Bool {
 pub fn Transport.new(map: Network, incidents: [Incident], conditions: Conditions) -> Transport {
   claim result.links == map.links
 
-  var lanes = List<Lane>(), outgoing = List.filled(map.site_count(), List<LaneId>())
-
-  // The links come cheapest first, which is also how each site numbers its edges.
-  for at, link in map.links {
-    invariant is_wired(map.links[..at], lanes, outgoing)
-
-    lanes.push(Lane { from: link.low, to: link.high, edge: outgoing[link.high].size })
-    lanes.push(Lane { from: link.high, to: link.low, edge: outgoing[link.low].size })
-    outgoing[link.low].push(lanes.size - 2)
-    outgoing[link.high].push(lanes.size - 1)
-  }
+  var lanes = List<Lane>(), first_lanes = Map<Ends, LaneId>()
+  outgoing = wire(map, edit lanes, edit first_lanes)
 
   // The script is added first, so it acts before anything else at the same tick.
   var agenda = Agenda.new<Event>(), upcoming = List.filled(map.site_count(), Deque<Tick>())
@@ -126,11 +145,61 @@ pub fn Transport.new(map: Network, incidents: [Incident], conditions: Conditions
     agenda,
     incidents,
     lanes,
+    first_lanes,
     outgoing,
     upcoming,
     is_down,
     links: proof_only(map.links),
   }
+}
+
+// Moves to a changed network. The lanes of the `severed` links are cut, and one that has been added
+// again gets new ones. Every other link carries on with its messages, even if its edge has moved.
+pub fn Transport.rewire(edit self, map: Network, severed: [Link]) {
+  claim @links == map.links and keeps_channels(old @lanes, @lanes)
+  claim every link in severed {
+    if (old @first_lanes).get(link.ends()) is some(id) {
+      @lanes[id].is_cut() and @lanes[id + 1].is_cut()
+    }
+  }
+
+  for link in severed { @first_lanes.swap_remove(link.ends()) }
+  @outgoing = wire(map, edit @lanes, edit @first_lanes)
+  @links = proof_only(map.links)
+}
+
+spec fn keeps_channels(was: [Lane], now: [Lane]) -> Bool {
+  was.size <= now.size and every id, lane in was { now[id].channel == lane.channel }
+}
+
+// Gives each link the lanes that are listed for it, or else new ones, and cuts the rest. Returns
+// each site's outgoing lanes.
+fn wire(
+  map: Network,
+  edit lanes: List<Lane>,
+  edit first_lanes: Map<Ends, LaneId>,
+) -> List<List<LaneId>> {
+  for edit lane in lanes { lane.edge = none }
+  var outgoing = List.filled(map.site_count(), List<LaneId>())
+
+  // The links come cheapest first, which is also how each site numbers its edges.
+  for at, link in map.links {
+    invariant is_wired(map.links[..at], lanes, outgoing)
+
+    id = first_lanes.get_or_insert(link.ends(), lanes.size)
+    if id == lanes.size {
+      lanes.push(Lane { from: link.low, to: link.high })
+      lanes.push(Lane { from: link.high, to: link.low })
+    }
+
+    if not (lanes[id].is_cut() and lanes[id + 1].is_cut()) { panic("two links have the same ends") }
+    lanes[id].edge = outgoing[link.high].size
+    lanes[id + 1].edge = outgoing[link.low].size
+    outgoing[link.low].push(id)
+    outgoing[link.high].push(id + 1)
+  }
+
+  outgoing
 }
 
 pub fn Transport.now(self) -> Time { @agenda.now }
@@ -190,7 +259,7 @@ fn Transport.land(edit self, lane: LaneId, ticket: Ticket) -> News? {
 
   is_frame = @lanes[lane].channel.in_flight[ticket] is :frame(_)
   site = if is_frame { @lanes[lane].to } else { @lanes[lane].from }
-  if @is_down[site] {
+  (some(edge), false) = (@lanes[lane].edge, @is_down[site]) else {
     @lanes[lane].channel.lose(ticket)
     @traffic.lost += 1
     return none
@@ -201,7 +270,7 @@ fn Transport.land(edit self, lane: LaneId, ticket: Ticket) -> News? {
   // Even a repeat is acknowledged, since the first acknowledgment may have been lost.
   if is_frame { @transmit(lane, channel => channel.launch_acknowledgment()) }
   if delivered.is_empty() { return none }
-  :delivered(site, @lanes[lane].edge, delivered)
+  :delivered(site, edge, delivered)
 }
 
 // This outlasts the slowest round trip, so nothing is sent again unless a packet went missing.
@@ -219,7 +288,7 @@ fn Transport.set_timer(edit self, lane: LaneId, time: Time) {
 fn Transport.retry(edit self, lane: LaneId) {
   @lanes[lane].retry_at = none
   pending = @lanes[lane].channel.sender.pending.size
-  if pending == 0 { return }
+  if pending == 0 or @lanes[lane].is_cut() { return }
 
   // A real sender would go on trying a site that's down. The simulation keeps to its beat, but
   // skips the tries that could only land during the outage. That makes a long outage cost no more

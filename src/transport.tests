@@ -63,6 +63,31 @@ test "a site that's down sends nothing" {
   expect transport.traffic.retries == 0
 }
 
+test "messages outlast a new price, and arrive by the link's new edge" (seed: Int) {
+  conditions = Conditions { loss: 50, duplication: 20, max_delay: 6, seed }
+  var transport = Transport(prices.parse("0 1 1\n0 2 4\n1 2 3"), [], conditions)
+  for n in 0..3 { transport.send(0, 1, nth(n)) }
+  transport.rewire(prices.parse("0 1 1\n0 2 0\n1 2 3"), [])
+  for n in 3..5 { transport.send(0, 0, nth(n)) }
+  expect_all_delivered(edit transport)
+}
+
+test "nothing that was sent before a cut arrives, even if the link is added again" (seed: Int) {
+  map = prices.parse("0 1 1\n0 2 2\n1 2 3")
+  var transport = Transport(map, [], Conditions { loss: 50, duplication: 20, max_delay: 6, seed })
+  transport.send(0, 1, nth(8))
+  transport.send(2, 0, nth(9))
+  if each(false, true) {
+    transport.rewire(map, [map.links[1]])
+    for n in 0..5 { transport.send(0, 1, nth(n)) }
+    expect_all_delivered(edit transport)
+  } else {
+    transport.rewire(prices.parse("0 1 1\n1 2 3"), [map.links[1]])
+    while transport.next_news() is some(news) { expect news is :started(_) }
+    expect transport.traffic.retries == 0
+  }
+}
+
 // Both ends of one link go down and up many times, and either may be left down.
 fn flapping(edit rng: random.Rng, max_delay: Int) -> List<Incident> {
   var incidents = List<Incident>()
