@@ -1,50 +1,155 @@
 // Watches a run with the whole map in hand, and stops the program if a site ever makes a wrong
 // choice. Nothing that it knows reaches a site.
 import ./forest { Forest, forest_of, part_of }
-import ./network { Link, Network }
+import ./forest_proofs { has_no_cycle, never_has_a_cycle }
+import ./messages { Epoch }
+import ./network { Ends, Link, Network }
 
-pub type Referee { pub readonly cheapest: Forest, allowed: Set<Link>, chosen: Set<Link> = Set() }
-  claim every link in @allowed { @cheapest.links.has(link) }
-  claim every link in @chosen { @cheapest.links.has(link) }
+// How far a site has got. It's outdated if it's still in a build from before its part's last
+// change.
+pub type Progress = outdated | building | finished
+
+// A link was in the cheapest forest from one epoch until just before another.
+data Term { from: Epoch, until: Epoch }
+
+pub type Referee {
+  pub readonly cheapest: Forest,  // of the network as it is now
+  latest: Epoch = 0,
+  since: Map<Link, Epoch>,  // when each of that forest's links came into it
+  past: Map<Link, List<Term>> = Map(),
+  chosen: Map<Ends, Epoch> = Map(),  // the latest build in which each link was chosen
+}
+  claim every link: Link { @since.has(link) == @cheapest.links.has(link) }
+  claim every _, epoch in @since { epoch <= @latest }
+  claim every _, terms in @past {
+    every term in terms { term.until <= @latest }
+  }
 
 pub fn Referee.new(map: Network) -> Referee {
   claim result.cheapest.links == forest_of(map.links)
   claim result.cheapest.parts.size == map.site_count()
   claim every site, part in result.cheapest.parts { part == part_of(map.links, site) }
+  claim every link: Link {
+    every epoch: Epoch { result.allows(link, epoch) == forest_of(map.links).has(link) }
+  }
+
   claim result.chosen.is_empty()
 
   cheapest = forest.cheapest(map)
-  Referee { cheapest, allowed: Set.of(cheapest.links) }
+  Referee { cheapest, since: Map.of(cheapest.links, link => (link, 0)) }
 }
 
-pub fn Referee.witness_choice(edit self, link: Link) {
-  // A wrong choice is never passed over, and a right one is never left out.
-  claim @cheapest.links.has(link) and @chosen.has(link)
-
-  // The referee never fills in a link for the sites, or forgets one that they chose.
-  claim every other: Link {
-    @chosen.has(other) == (other == link or (old @chosen).has(other))
+// The network has become `map`. Earlier builds may still be going on, and each is still held to the
+// cheapest forest of its own time.
+pub fn Referee.revise(edit self, map: Network, now: Epoch) {
+  require now > @latest
+  claim @cheapest.links == forest_of(map.links)
+  claim @cheapest.parts.size == map.site_count()
+  claim every site, part in @cheapest.parts { part == part_of(map.links, site) }
+  claim every link: Link {
+    every epoch: Epoch {
+      @allows(link, epoch)
+        == if epoch < now { (old self).allows(link, epoch) } else { forest_of(map.links).has(link) }
+    }
   }
 
-  if not @allowed.has(link) { panic("a site chose a link that isn't in the cheapest tree") }
-  _ = @chosen.add(link)
+  claim @chosen == old @chosen
+
+  cheapest = forest.cheapest(map)
+  since = Map.of(cheapest.links, link => (link, @since.get(link) else now))
+  for link, from in @since {
+    if not since.has(link) {
+      @past.get_or_insert(link, []).push(Term { from, until: now })
+    }
+  }
+
+  @cheapest = cheapest
+  @since = since
+  @latest = now
 }
 
-// The links that were chosen, cheapest first. `is_finished` says which sites think that they're
-// done.
-pub fn Referee.final_links(self, is_finished: [Bool]) -> List<Link> {
-  claim result == @cheapest.links.filter(link => @chosen.has(link))
+fn Referee.allows(self, link: Link, epoch: Epoch) -> Bool {
+  (@since.get(link) is some(from) and from <= epoch)
+    or (@past.get(link) is some(terms) and terms.any(term => term.from <= epoch < term.until))
+}
+
+pub fn Referee.witness_choice(edit self, link: Link, epoch: Epoch) {
+  // A wrong choice is never passed over, and a right one is never left out.
+  claim (old self).allows(link, epoch)
+  claim @chosen.get(link.ends()) == max(epoch, (old @chosen).get(link.ends()) else epoch)
+
+  // The referee never fills in a link for the sites, or forgets one that they chose.
+  claim every other: Ends {
+    other == link.ends() or @chosen.get(other) == (old @chosen).get(other)
+  }
+
+  if not @allows(link, epoch) { panic("a site chose a link that isn't in the cheapest tree") }
+  edit last = @chosen.get_or_insert(link.ends(), epoch)
+  last = max(last, epoch)
+}
+
+// If the link is added again, it hasn't been chosen, even if neither end was up to notice.
+pub fn Referee.witness_cut(edit self, link: Link) {
+  claim not @chosen.has(link.ends())
+  claim every other: Ends {
+    other == link.ends() or @chosen.get(other) == (old @chosen).get(other)
+  }
+
+  @chosen.swap_remove(link.ends())
+}
+
+// `epochs` has each site's build. A link is given up once either end has moved on to a later one.
+fn Referee.is_chosen(self, link: Link, epochs: [Epoch]) -> Bool {
+  @chosen.get(link.ends()) == max(epochs[link.low], epochs[link.high])
+}
+
+// The links that are still chosen, cheapest first. `map` is the network as it is now.
+pub fn Referee.final_links(
+  self,
+  map: Network,
+  epochs: [Epoch],
+  progress: [Progress],
+) -> List<Link> {
+  require epochs.size == map.site_count(), progress.size == map.site_count()
+  proved require @cheapest.links == forest_of(map.links)
+  claim every link: Link {
+    result.has(link) == (map.links.has(link) and @is_chosen(link, epochs))
+  }
+
+  claim has_no_cycle(result)
   claim every link in @cheapest.links {
-    if is_finished[link.low] or is_finished[link.high] { result.has(link) }
+    if progress[link.low] == :finished or progress[link.high] == :finished { result.has(link) }
+  }
+
+  // Only between outdated sites can a link be left over from an earlier build.
+  claim every link in result {
+    @cheapest.links.has(link)
+      or (progress[link.low] == :outdated and progress[link.high] == :outdated)
+  }
+
+  claim if not progress.has(:outdated) {
+    result == @cheapest.links.filter(link => @is_chosen(link, epochs))
   }
 
   for link in @cheapest.links {
-    if (is_finished[link.low] or is_finished[link.high]) and not @chosen.has(link) {
+    if (progress[link.low] == :finished or progress[link.high] == :finished)
+        and not @is_chosen(link, epochs) {
       panic("a site finished before its tree was complete")
     }
   }
 
-  @cheapest.links.filter(link => @chosen.has(link))
+  right = @cheapest.links.filter(link => @is_chosen(link, epochs))
+  left_over = map.links.filter(link => @is_chosen(link, epochs) and not @since.has(link))
+  proof never_has_a_cycle(map.links, right)
+  if left_over.is_empty() { return right }
+  if left_over.any(link => progress[link.low] != :outdated or progress[link.high] != :outdated) {
+    panic("a site kept a link that's no longer in the cheapest tree")
+  }
+
+  held = Network(map.numbers, right + left_over)
+  if forest.cheapest(held).links != held.links { panic("the chosen links form a cycle") }
+  proof never_has_a_cycle(held.links, held.links)
+  held.links
 }
 
 // Once nothing more can happen, a site may be unfinished only if one in its part is down.

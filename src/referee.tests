@@ -3,7 +3,8 @@ import tasks
 import ./prices
 
 // A triangle of equal prices, in which the link from 1 to 2 loses the tie, and a lone site.
-fn triangle() -> Referee { Referee(prices.parse("1 2 5\n0 2 5\n0 1 5\n3")) }
+fn triangle_map() -> Network { prices.parse("1 2 5\n0 2 5\n0 1 5\n3") }
+fn triangle() -> Referee { Referee(triangle_map()) }
 
 const first = Link { price: 5, low: 0, high: 1 }
 const second = Link { price: 5, low: 0, high: 2 }
@@ -13,8 +14,9 @@ const third = Link { price: 5, low: 1, high: 2 }
 fn verdict(choices: [Link], is_finished: [Bool]) -> List<Link>? {
   tasks.isolated(() => {
     var referee = triangle()
-    for link in choices { referee.witness_choice(link) }
-    referee.final_links(is_finished)
+    for link in choices { referee.witness_choice(link, 0) }
+    progress = is_finished.map(is_done => if is_done { Progress.finished } else { :building })
+    referee.final_links(triangle_map(), [0; 4], progress)
   }) catch _ {
     return none
   }
@@ -39,4 +41,44 @@ test "only a site that's down in the same part excuses a stall" {
   triangle().check_stalls(is_finished, [false, false, true, false])
   expect tasks.isolated(() => triangle()
     .check_stalls(is_finished, [false, false, false, true])) fails tasks.StopReport { .. }
+}
+
+// The second link is dearer here, so the third takes its place.
+fn repriced() -> Network { prices.parse("1 2 5\n0 2 9\n0 1 5\n3") }
+
+test "each build is held to the cheapest forest of its own time" {
+  var referee = triangle()
+  referee.revise(repriced(), 10)
+  referee.revise(triangle_map(), 20)
+  epoch = each(0, 10, 20)
+  expect referee.allows(first, epoch)
+  expect referee.allows(second, epoch) == (epoch != 10)
+  expect referee.allows(third, epoch) == (epoch == 10)
+}
+
+test "an earlier build's link stays, at its new price, until it's cut or an end starts over" {
+  var referee = triangle()
+  referee.witness_choice(second, 0)
+  referee.revise(repriced(), 10)
+  progress = [Progress.outdated; 4]
+  expect referee.final_links(repriced(), [0; 4], progress) == [Link { price: 9, low: 0, high: 2 }]
+  expect referee.final_links(repriced(), [0, 0, 10, 0], progress) == []
+  referee.witness_cut(second)
+  expect referee.final_links(repriced(), [0; 4], progress) == []
+}
+
+test "the referee stops a left-over link at a site that's up to date, or that closes a cycle" {
+  sim.allow_panics(2)
+  var referee = triangle()
+  for link in [first, second] { referee.witness_choice(link, 0) }
+  referee.revise(repriced(), 10)
+  expect tasks.isolated(
+    () => referee.final_links(repriced(), [0; 4], [Progress.building; 4])
+  ) fails tasks.StopReport { .. }
+
+  referee.witness_choice(first, 10)
+  referee.witness_choice(third, 10)
+  expect tasks.isolated(
+    () => referee.final_links(repriced(), [0, 10, 0, 0], [Progress.outdated; 4])
+  ) fails tasks.StopReport { .. }
 }

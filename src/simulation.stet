@@ -6,7 +6,7 @@ import ./messages { Edge, Fragment, Stamped }
 import ./method { Action }
 import ./network { Link, Network, Site, links_at }
 import ./node { Node }
-import ./referee { Referee }
+import ./referee { Progress, Referee }
 import ./script { Incident, is_left_down, left_down }
 import ./station { Station }
 import ./transport { Conditions, Traffic, Transport }
@@ -101,12 +101,15 @@ pub fn run(map: Network, incidents: [Incident], conditions: Conditions) -> Outco
 
   is_finished = world.finished_at.map(time => time is not none)
 
+  epochs = world.stations.map(station => station.epoch)
+  progress = is_finished.map(is_done => if is_done { Progress.finished } else { :building })
+
   // This comes from the script, so a recovery that the transport missed can't excuse a stall.
   is_down = left_down(incidents, map.site_count())
   judge.check_stalls(is_finished, is_down)
   Outcome {
     history: world.history,
-    links: judge.final_links(is_finished),
+    links: judge.final_links(map, epochs, progress),
     parts: judge.cheapest.parts,
     finished_at: world.finished_at,
     is_down,
@@ -176,7 +179,7 @@ fn World.perform(edit self, site: Site, actions: [Action], edit judge: Referee) 
   for action in actions {
     match action {
       :send(edge, message) => @transport.send(site, edge, Stamped { epoch, message })
-      :choose(edge) => judge.witness_choice(@stations[site].node.state.links[edge])
+      :choose(edge) => judge.witness_choice(@stations[site].node.state.links[edge], epoch)
       :merge(edge, level) => @record(:merge(@stations[site].node.state.links[edge], level))
       :absorb(edge, level, host) => {
         link = @stations[site].node.state.links[edge]
