@@ -1,5 +1,6 @@
 // Words the outcome of a run for the operator.
-import ./network { Link, Network, Site }
+import ./changes { Change }
+import ./network { Ends, Link, Network, Site }
 import ./simulation { Milestone, Outcome }
 
 // One connected part of the network, and the links that were chosen in it.
@@ -19,7 +20,11 @@ pub fn describe(map: Network, outcome: Outcome) -> Text {
   text
 }
 
-fn name(map: Network, link: Link) -> Text { "{map.numbers[link.low]}-{map.numbers[link.high]}" }
+fn name(map: Network, link: Link) -> Text { name_ends(map, link.ends()) }
+
+fn name_ends(map: Network, ends: Ends) -> Text {
+  "{map.numbers[ends.low]}-{map.numbers[ends.high]}"
+}
 
 fn describe_milestone(map: Network, milestone: Milestone) -> Text {
   match milestone {
@@ -32,6 +37,17 @@ fn describe_milestone(map: Network, milestone: Milestone) -> Text {
     }
     :crash(site) => "site {map.numbers[site]} crashes"
     :recovery(site) => "site {map.numbers[site]} recovers"
+    :change(change) => describe_change(map, change)
+    :drop(ends) => "drop {name_ends(map, ends)}"
+  }
+}
+
+fn describe_change(map: Network, change: Change) -> Text {
+  match change {
+    :add(link) => "link {name(map, link)} is added, price {link.price}"
+    :reprice(link, price) => "link {name(map, link)} goes from price {link.price} to {price}"
+    :cut(link) => "link {name(map, link)} is cut"
+    :retire(site, _) => "site {map.numbers[site]} retires"
   }
 }
 

@@ -1,7 +1,8 @@
 // Random networks for tests, and a slow model of the right answer that shares no code with the
 // program.
 import random
-import ./network { Link, Network }
+import ./network { Link, Network, Site }
+import ./script { Happening, Incident }
 
 // Sparse ones fall into several parts, and those with few different prices have many ties.
 pub fn random_network(edit rng: random.Rng, max_sites: Int) -> Network {
@@ -36,6 +37,78 @@ pub fn nested_network(edit rng: random.Rng, max_sites: Int) -> Network {
   }
 
   Network(List.filled_by(site_count, site => site), links)
+}
+
+// A script, both as text and as incidents, and what it leaves of the network.
+pub data Story {
+  text: Text = "",
+  incidents: List<Incident> = [],
+  links: List<Link>,
+  down: Set<Site> = Set(),
+  retired: Set<Site> = Set(),
+}
+
+// Lines of all six kinds. They may share a tick, come during a build, or wait for it to end.
+pub fn random_script(edit rng: random.Rng, map: Network) -> Story {
+  var story = Story { links: map.links }, tick = 0
+  for _ in 0..rng.below(24) {
+    tick += rng.below([1, 2, 8, 60, 600][rng.below(5)])
+    site = rng.below(map.site_count())
+    if rng.below(3) == 0 {
+      story.crash_or_recover(tick, site)
+    } else {
+      story.add_change(edit rng, tick, map.site_count())
+    }
+  }
+
+  if rng.below(2) == 0 {
+    for site in story.down.keys() {
+      tick += rng.below(50)
+      story.crash_or_recover(tick, site)
+    }
+  }
+
+  story
+}
+
+fn Story.write(edit self, tick: Int, line: Str, take what: Happening) {
+  @text.add("{tick} {line}\n")
+  @incidents.push(Incident { tick, what })
+}
+
+fn Story.crash_or_recover(edit self, tick: Int, site: Site) {
+  if @retired.has(site) { return }
+  if @down.add(site) {
+    @write(tick, "crash {site}", :crash(site))
+  } else {
+    @down.swap_remove(site)
+    @write(tick, "recover {site}", :recover(site))
+  }
+}
+
+// Adds nothing if it picks a site that has retired.
+pub fn Story.add_change(edit self, edit rng: random.Rng, tick: Int, site_count: Size) {
+  (a, b, price) = (rng.below(site_count), rng.below(site_count), rng.below([3, 1000][rng.below(2)]))
+  if @retired.has(a) or @retired.has(b) { return }
+  if a == b {
+    if rng.below(2) == 0 { return }
+    own = @links.filter(link => link.low == a or link.high == a)
+    @links.retain(link => not own.has(link))
+    @retired.add(a)
+    @write(tick, "retire {a}", :change(:retire(a, own.sorted_by(link => (link.low, link.high)))))
+    return
+  }
+
+  link = Link { price, low: min(a, b), high: max(a, b) }
+  if @links.find_where(other => other.low == link.low and other.high == link.high) is some(at) {
+    was = @links.remove(at)
+    if rng.below(2) == 0 { return @write(tick, "cut {a} {b}", :change(:cut(was))) }
+    @write(tick, "price {a} {b} {price}", :change(:reprice(was, price)))
+  } else {
+    @write(tick, "link {a} {b} {price}", :change(:add(link)))
+  }
+
+  @links.push(link)
 }
 
 pub fn rank(link: Link) -> (Int, Int, Int) { (link.price, link.low, link.high) }

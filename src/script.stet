@@ -1,8 +1,9 @@
 // Reads a crash and recovery script. A line is `TICK crash SITE` or `TICK recover SITE`.
+import ./changes { Change }
 import ./input { BadLine, whole_number }
 import ./network { Network, Site, find_site }
 
-pub type Happening = crash(Site) | recover(Site)
+pub type Happening = crash(Site) | recover(Site) | change(Change)
 pub type Tick = Int where it >= 0
 pub data Incident { tick: Tick, what: Happening }
 
@@ -26,10 +27,19 @@ pub fn left_down(incidents: [Incident], site_count: Size) -> List<Bool> {
     match incident.what {
       :crash(site) => down[site] = true
       :recover(site) => down[site] = false
+      :change(_) => {}
     }
   }
 
   down
+}
+
+pub fn changes_in(incidents: [Incident]) -> List<Change> {
+  incidents.filter_map(incident => if incident.what is :change(change) {
+    some(change)
+  } else {
+    none
+  })
 }
 
 // Returns the incidents in order of time. Those at the same tick keep the order of their lines.
@@ -42,7 +52,7 @@ pub fn parse(text: Str, map: Network) -> List<Incident> {
   lines.sort_by(((_, incident)) => incident.tick)
   var is_down = List.filled(map.site_count(), false)
   for (line_number, incident) in lines {
-    :crash(site) | :recover(site) = incident.what
+    :crash(site) | :recover(site) = incident.what else continue
     goes_down = incident.what is :crash(_)
     if is_down[site] == goes_down {
       state = if goes_down { "down" } else { "up" }

@@ -1,27 +1,31 @@
-// Runs a node at each site of a network until nothing more can happen.
+// Runs a station at each site of a network until nothing more can happen.
 import ./agenda { Time }
+import ./changes { Change }
 import ./forest { forest_of, part_of }
-import ./forest_proofs { has_no_cycle, never_has_a_cycle, same_parts }
+import ./forest_proofs { has_no_cycle, same_parts }
 import ./messages { Edge, Fragment, Stamped }
 import ./method { Action }
-import ./network { Link, Network, Site, links_at }
+import ./network { Ends, Link, Network, Site, links_at }
 import ./node { Node }
 import ./referee { Progress, Referee }
-import ./script { Incident, is_left_down, left_down }
+import ./script { Incident, Tick, changes_in, is_left_down, left_down }
 import ./station { Station }
-import ./transport { Conditions, Traffic, Transport }
+import ./transport { Conditions, News, Traffic, Transport }
 
 pub type Milestone =
   | merge(core: Link, level: Size)
   | join(Link, newcomer: Site, level: Size, host: Fragment)
   | crash(Site)
   | recovery(Site)
+  | change(Change)
+  | drop(Ends)
 
 pub data Entry { time: Time, milestone: Milestone }
 
+// This describes the final network, where a retired site is alone and counts as finished.
 pub data Outcome {
   history: List<Entry>,
-  links: List<Link>,         // those that the sites chose, cheapest first
+  links: List<Link>,         // those chosen and not given up, cheapest first
   parts: List<Site>,         // for each site, the lowest one in its part of the network
   finished_at: List<Time?>,  // for each site, when it learned that its tree was complete
   is_down: List<Bool>,       // for each site, whether the script left it down
@@ -40,38 +44,58 @@ pub fn Outcome.is_finished(self) -> Bool {
 }
 
 type World {
+  map: Network,
   stations: List<Station>,
   transport: Transport,
-  finished_at: List<Time?>,
+  finished_at: List<Time?>,          // for each site, when it finished the build that it's in
+  pending: List<Change> = [],        // this tick's changes, which aren't in `map` yet
+  unheard: Map<Site, Tick> = Map(),  // the sites that have yet to learn of a change, and its tick
+  own_links: List<List<Link>> = [],  // what each site would learn, once `map` has changed
+  standing: Set<Ends> = Set(),
   history: List<Entry> = [],
   early_questions: Int = 0,
 }
-  // The nodes and the transport agree on which link each edge stands for.
+  claim @transport.links == @map.links
+  claim every site, own in @own_links { own == links_at(@map.links, site) }
+
+  // Once a site has heard of any change, it and the transport agree on what each edge stands for.
   claim every site, station in @stations {
-    station.node.state.site == site and station.node.state.links == links_at(@transport.links, site)
+    station.node.state.site == site
+      and (@unheard.has(site) or station.node.state.links == links_at(@map.links, site))
   }
 
 pub fn run(map: Network, incidents: [Incident], conditions: Conditions) -> Outcome {
   require every at in 1..incidents.size { incidents[at - 1].tick <= incidents[at].tick }
 
-  // Only links of the cheapest forest are chosen, and all of those at a site that has finished.
-  claim every link in result.links { forest_of(map.links).has(link) }
+  spec links = changes.apply(map, changes_in(incidents)).links
+
+  // A site that has finished has all of its links in the final network's cheapest forest, and no
+  // others. Only a change can leave another link chosen anywhere.
+  claim every link in result.links {
+    if changes_in(incidents).is_empty()
+        or result.has_finished(link.low)
+        or result.has_finished(link.high) {
+      forest_of(links).has(link)
+    }
+  }
+
+  claim every link in result.links { links.has(link) }
   claim result.finished_at.size == map.site_count()
-  claim every link in forest_of(map.links) {
+  claim every link in forest_of(links) {
     if result.has_finished(link.low) or result.has_finished(link.high) { result.links.has(link) }
   }
 
-  claim if result.is_finished() { result.links == forest_of(map.links) }
-  claim has_no_cycle(result.links) by { never_has_a_cycle(map.links, result.links) }
+  claim if result.is_finished() { result.links == forest_of(links) }
+  claim has_no_cycle(result.links)
 
   // Every site is in its own part of the network, and the finished trees connect just those parts.
   claim result.parts.size == map.site_count()
-  claim every site, part in result.parts { part == part_of(map.links, site) }
-  claim every link in map.links { result.parts[link.low] == result.parts[link.high] }
+  claim every site, part in result.parts { part == part_of(links, site) }
+  claim every link in links { result.parts[link.low] == result.parts[link.high] }
   claim every site, part in result.parts {
     if result.is_finished() { part == part_of(result.links, site) }
   } by {
-    same_parts(map.links, site)
+    same_parts(links, site)
   }
 
   // A run that returns has finished each part in which the script left no site down.
@@ -84,38 +108,60 @@ pub fn run(map: Network, incidents: [Incident], conditions: Conditions) -> Outco
 
   claim if not result.is_down.has(true) { result.is_finished() }
 
-  var world = World(map, incidents, conditions), judge = Referee(map)
-  while world.transport.next_news() is some(news) {
-    match news {
-      :started(site) => world.wake(site, edit judge)
-      :crashed(site) => world.record(:crash(site))
-      :recovered(site) => {
-        world.record(:recovery(site))
-        world.wake(site, edit judge)  // It may have been down from the start.
-      }
-      :delivered(site, edge, batch) => for stamped in batch {
-        world.deliver(site, edge, stamped, edit judge)
-      }
-    }
+  var world = World(map, incidents, conditions), judge = Referee(world.map)
+  while world.transport.next_news() is some(news) { world.follow(news, edit judge) }
+
+  // These come from the script, so a line that the run missed can't excuse a wrong tree or a stall.
+  is_down = left_down(incidents, map.site_count())
+  if world.map.links != changes.apply(map, changes_in(incidents)).links {
+    panic("the run missed a change")
   }
 
-  is_finished = world.finished_at.map(time => time is not none)
-
+  // A site hasn't really finished if its part has changed since its build began.
   epochs = world.stations.map(station => station.epoch)
-  progress = is_finished.map(is_done => if is_done { Progress.finished } else { :building })
+  changed_at = last_changes(incidents, judge.cheapest.parts)
+  var finished_at = List.filled_by(epochs.size, site => if epochs[site] < changed_at[site] {
+    none
+  } else {
+    world.finished_at[site]
+  })
 
-  // This comes from the script, so a recovery that the transport missed can't excuse a stall.
-  is_down = left_down(incidents, map.site_count())
+  for incident in incidents {
+    if incident.what is :change(:retire(site, _)) { finished_at[site] = incident.tick }
+  }
+
+  is_finished = finished_at.map(time => time is not none)
+  progress = List.filled_by(
+    epochs.size,
+    site => progress_of(is_finished[site], epochs[site] < changed_at[site]),
+  )
   judge.check_stalls(is_finished, is_down)
   Outcome {
     history: world.history,
-    links: judge.final_links(map, epochs, progress),
+    links: judge.final_links(world.map, epochs, progress),
     parts: judge.cheapest.parts,
-    finished_at: world.finished_at,
+    finished_at,
     is_down,
     traffic: world.transport.traffic,
     early_questions: world.early_questions,
   }
+}
+
+table progress_of(is_finished: Bool, is_outdated: Bool) -> Progress {
+  true  | _     => :finished
+  false | true  => :outdated
+  false | false => :building
+}
+
+// For each site, the tick of the last change to a link of any site in its part, or else 0.
+fn last_changes(incidents: [Incident], parts: [Site]) -> List<Tick> {
+  var latest = List<Tick>.filled(parts.size, 0)
+  for incident in incidents {
+    :change(change) = incident.what else continue
+    for site in change.ends() { latest[parts[site]] = incident.tick }
+  }
+
+  parts.map(part => latest[part])
 }
 
 pub fn nodes_for(map: Network) -> List<Node> {
@@ -125,6 +171,14 @@ pub fn nodes_for(map: Network) -> List<Node> {
     node.state.site == site and node.state.links == links_at(map.links, site)
   }
 
+  own_links = links_by_site(map)
+  List.filled_by(map.site_count(), site => Node(site, own_links[site]))
+}
+
+fn links_by_site(map: Network) -> List<List<Link>> {
+  claim result.size == map.site_count()
+  claim every site, own in result { own == links_at(map.links, site) }
+
   var own_links = List.filled(map.site_count(), List<Link>())
   for at, link in map.links {
     invariant every site, own in own_links { own == links_at(map.links[..at], site) }
@@ -133,17 +187,78 @@ pub fn nodes_for(map: Network) -> List<Node> {
     own_links[link.high].push(link)
   }
 
-  List.filled_by(map.site_count(), site => Node(site, own_links[site]))
+  own_links
 }
 
-fn World.new(map: Network, incidents: [Incident], conditions: Conditions) -> World {
-  claim result.transport.links == map.links
-
+// The changes at tick 0 come before any site starts, so they're made here and need no rebuild.
+fn World.new(listed: Network, incidents: [Incident], conditions: Conditions) -> World {
+  map = changes.apply(listed, changes_in(incidents.filter(incident => incident.tick == 0)))
   World {
     stations: nodes_for(map).map(node => Station(node)),
     transport: Transport(map, incidents, conditions),
     finished_at: List.filled(map.site_count(), none),
+    map,
   }
+}
+
+fn World.follow(edit self, news: News, edit judge: Referee) {
+  match news {
+    :started(site) => @wake(site, edit judge)
+    :crashed(site) => @record(:crash(site))
+    :recovered(site) => {
+      @record(:recovery(site))
+      match @unheard.get(site) {
+        none => @wake(site, edit judge)  // It may have been down from the start.
+        some(tick) => if tick < @transport.now() { @tell(site, edit judge) }
+      }
+    }
+    :changed(tick, change) => @note(tick, change, edit judge)
+    :settled(tick) => if not @pending.is_empty() { @settle(tick, edit judge) }
+    :delivered(site, edge, batch) => for stamped in batch {
+      @deliver(site, edge, stamped, edit judge)
+    }
+  }
+}
+
+// A change goes in the history at once, but its ends are told only when the tick is settled.
+fn World.note(edit self, tick: Tick, change: Change, edit judge: Referee) {
+  @record(:change(change))
+  for site in change.ends() { @finished_at[site] = none }
+  if tick == 0 { return }
+  @pending.push(change)
+  for site in change.ends() { @unheard[site] = tick }
+  for link in change.severed() {
+    judge.witness_cut(link)
+    @drop_link(link)
+  }
+}
+
+// All of a tick's changes are made together, so that they share one build.
+fn World.settle(edit self, tick: Tick, edit judge: Referee) {
+  batch = replace(edit @pending, [])
+  map = changes.apply(@map, batch)
+  own_links = links_by_site(map)
+  for site, station in @stations {
+    if not @unheard.has(site) and station.node.state.links != own_links[site] {
+      panic("a change reached a site that isn't one of its ends")
+    }
+  }
+
+  judge.revise(map, tick)
+  @transport.rewire(map, batch.flat_map(change => change.severed()))
+  @map = map
+  @own_links = own_links
+  for site in batch.flat_map(change => change.ends()) {
+    if not @transport.is_down[site] { @tell(site, edit judge) }
+  }
+}
+
+// A site joins the build of its latest change, however late it hears, and doesn't begin another.
+fn World.tell(edit self, site: Site, edit judge: Referee) {
+  tick = @unheard.swap_remove(site) else return
+  actions = @stations[site].start_over(tick, @own_links[site])
+  @give_up_links(site)
+  @perform(site, actions, edit judge)
 }
 
 fn World.wake(edit self, site: Site, edit judge: Referee) {
@@ -153,7 +268,9 @@ fn World.wake(edit self, site: Site, edit judge: Referee) {
 
 fn World.deliver(edit self, site: Site, edge: Edge, stamped: Stamped, edit judge: Referee) {
   if @stations[site].is_early_question(edge, stamped) { @early_questions += 1 }
+  epoch = @stations[site].epoch
   actions = @stations[site].receive(edge, stamped)
+  if @stations[site].epoch != epoch { @give_up_links(site) }
   @perform(site, actions, edit judge)
 }
 
@@ -180,10 +297,13 @@ fn World.perform(edit self, site: Site, actions: [Action], edit judge: Referee) 
     match action {
       :send(edge, message) => @transport.send(site, edge, Stamped { epoch, message })
       :choose(edge) => judge.witness_choice(@stations[site].node.state.links[edge], epoch)
-      :merge(edge, level) => @record(:merge(@stations[site].node.state.links[edge], level))
+      :merge(edge, level) => {
+        link = @stations[site].node.state.links[edge]
+        @stand(link, :merge(link, level))
+      }
       :absorb(edge, level, host) => {
         link = @stations[site].node.state.links[edge]
-        @record(:join(link, link.other_end(site), level, host))
+        @stand(link, :join(link, link.other_end(site), level, host))
       }
     }
   }
@@ -191,6 +311,23 @@ fn World.perform(edit self, site: Site, actions: [Action], edit judge: Referee) 
   if @stations[site].node.is_finished() and @finished_at[site] is none {
     @finished_at[site] = @transport.now()
   }
+}
+
+// A request to connect may arrive after its sender has started over, and so given the link up.
+fn World.stand(edit self, link: Link, milestone: Milestone) {
+  if @stations[link.low].epoch != @stations[link.high].epoch { return }
+  if not @standing.add(link.ends()) { panic("a link was made to stand twice") }
+  @record(milestone)
+}
+
+// The site has just started over.
+fn World.give_up_links(edit self, site: Site) {
+  @finished_at[site] = none
+  for link in copy @stations[site].node.state.links { @drop_link(link) }
+}
+
+fn World.drop_link(edit self, link: Link) {
+  if @standing.swap_remove(link.ends()) { @record(:drop(link.ends())) }
 }
 
 fn World.record(edit self, milestone: Milestone) {

@@ -2,7 +2,7 @@ import random
 import ./prices
 import ./script
 import ./rounds { Choice, model_growth }
-import ./samples { model_forest, nested_network, random_network, rank }
+import ./samples { model_forest, nested_network, random_network, random_script, rank }
 
 const rough = Conditions { loss: 30, duplication: 20, max_delay: 20, seed: 1 }
 
@@ -13,7 +13,7 @@ fn expect_cheapest(map: Network, outcome: Outcome) {
   // Each link of the tree comes from exactly one merge or join.
   announced = outcome.history.filter_map(entry => match entry.milestone {
     :merge(link, _) | :join(link, _, _, _) => some(link)
-    :crash(_) | :recovery(_) => none
+    :crash(_) | :recovery(_) | :change(_) | :drop(_) => none
   })
 
   expect announced.sorted_by(link => rank(link)) == outcome.links
@@ -47,6 +47,7 @@ fn expect_model_history(map: Network, history: [Entry]) {
         expect host.core == growth.cores[host.level][link.low + link.high - newcomer]
       }
       :crash(_) | :recovery(_) => {}
+      :change(_) | :drop(_) => panic("nothing was changed")
     }
   }
 
@@ -163,4 +164,26 @@ test "an outage may last as long as a script can say" {
   outcome = run(map, script.parse("0 crash 1\n9223372036854775807 recover 1", map), rough)
   expect_cheapest(map, outcome)
   expect outcome.finished_at.all(time => time is some(tick) and tick > Int.max_value())
+}
+
+test "whenever changes come, each part with no site down finishes with the model's tree" (
+  seed: Int,
+) {
+  var rng = random.new(seed)
+  for max_sites in [3, 5, 12] {
+    map = random_network(edit rng, max_sites)
+    story = random_script(edit rng, map)
+    outcome = run(map, story.incidents, Conditions { ..rough, max_delay: rng.between(1, 9), seed })
+    model = model_forest(map.site_count(), story.links)
+    for part in Set.of(outcome.parts) {
+      sites =
+        List.filled_by(map.site_count(), site => site).filter(site => outcome.parts[site] == part)
+      if sites.all(site => outcome.finished_at[site] is not none) {
+        expect outcome.links.filter(link => sites.has(link.low))
+          == model.filter(link => sites.has(link.low))
+      } else {
+        expect sites.any(site => story.down.has(site) and not story.retired.has(site))
+      }
+    }
+  }
 }

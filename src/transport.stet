@@ -2,6 +2,7 @@
 // runs the timers that make a sender try again, and takes sites down and up as the script says.
 import random
 import ./agenda { Agenda, Time }
+import ./changes { Change }
 import ./channel { Channel, Ticket }
 import ./messages { Edge, Stamped }
 import ./network { Ends, Link, Network, Site, links_at }
@@ -32,13 +33,15 @@ type LaneId = Size
 
 fn opposite(lane: LaneId) -> LaneId { lane ^ 1 }
 
-type Event = start(Site) | incident(at: Size) | land(LaneId, Ticket) | retry(LaneId)
+type Event = start(Site) | incident(at: Size) | settle(Tick) | land(LaneId, Ticket) | retry(LaneId)
 
-// Something that has happened at a site.
+// Something that has happened at a site, or to the network.
 pub type News =
   | started(Site)
   | crashed(Site)
   | recovered(Site)
+  | changed(Tick, Change)
+  | settled(Tick)                         // the script has no more lines for this tick
   | delivered(Site, Edge, List<Stamped>)  // in the order that they were sent
 
 pub type Transport {
@@ -131,8 +134,10 @@ pub fn Transport.new(map: Network, incidents: [Incident], conditions: Conditions
   var agenda = Agenda.new<Event>(), upcoming = List.filled(map.site_count(), Deque<Tick>())
   for at, incident in incidents {
     agenda.add(incident.tick, :incident(at))
-    :crash(site) | :recover(site) = incident.what
-    upcoming[site].push_back(incident.tick)
+    if incident.what is :crash(site) | :recover(site) { upcoming[site].push_back(incident.tick) }
+    if incidents.get(at + 1)?.tick != incident.tick {
+      agenda.add(incident.tick, :settle(incident.tick))
+    }
   }
 
   for site in 0..map.site_count() { agenda.add(0, :start(site)) }
@@ -216,7 +221,7 @@ pub fn Transport.send(edit self, from: Site, edge: Edge, message: Stamped) {
   @set_timer(lane, @now() + retry_interval(@conditions.max_delay))
 }
 
-// Runs the clock until something happens at a site. Returns none once nothing more can happen.
+// Runs the clock until there's news. Returns none once nothing more can happen.
 pub fn Transport.next_news(edit self) -> News? {
   claim accounts_for(result, old @lanes, @lanes)
 
@@ -229,7 +234,9 @@ pub fn Transport.next_news(edit self) -> News? {
       :incident(at) => return match @incidents[at].what {
         :crash(site) => @crash(site)
         :recover(site) => @recover(site)
+        :change(change) => :changed(@incidents[at].tick, change)
       }
+      :settle(tick) => return :settled(tick)
       :land(lane, ticket) => if @land(lane, ticket) is some(news) { return news }
       :retry(lane) => if @lanes[lane].retry_at == @now() { @retry(lane) }
     }
