@@ -14,7 +14,7 @@ import ./transport { Conditions, Delay, Loss, Percent }
 // Finds the cheapest links that connect every site, by simulating sites that know only their own.
 data Options {
   prices: cli.File,        // a line for each link, as SITE SITE PRICE, or for a lone SITE
-  script: cli.File?,       // lines of TICK crash SITE, and TICK recover SITE
+  script: cli.File?,       // lines of TICK crash|recover|retire A, link|price A B PRICE, or cut A B
   loss: Loss = 10,         // how many packets in 100 are lost
   duplicate: Percent = 5,  // how many packets in 100 arrive twice
   delay: Delay = 10,       // a packet takes from 1 tick to this many

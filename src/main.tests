@@ -306,6 +306,9 @@ test "wrong input is refused" with scenarios {
     write_file("prices", "1 2 3")
     write_file("script", "\n5 crash 7")
     expect run_command("prices script") == refused("script:2: site 7 isn't in the price list")
+    write_file("script", "30 price 1 2 9\n20 cut 2 1")
+    expect run_command("prices script")
+      == refused("script:1: sites 1 and 2 have no link at tick 30")
     for option in ["--loss 100", "--duplicate 101", "--delay 0"] {
       expect run_command("prices {option}").exit_code == 2
     }

@@ -1,7 +1,7 @@
-// Reads a crash and recovery script. A line is `TICK crash SITE` or `TICK recover SITE`.
+// Reads a script of crashes, recoveries and changes to the network.
 import ./changes { Change }
 import ./input { BadLine, whole_number }
-import ./network { Network, Site, find_site }
+import ./network { Link, Network, Price, Site, SiteNumber, find_site }
 
 pub type Happening = crash(Site) | recover(Site) | change(Change)
 pub type Tick = Int where it >= 0
@@ -42,38 +42,173 @@ pub fn changes_in(incidents: [Incident]) -> List<Change> {
   })
 }
 
+// What a line asks for, before it's checked against the network at its turn.
+type Request =
+  | crash(Site)
+  | recover(Site)
+  | link(Site, Site, Price)
+  | price(Site, Site, Price)
+  | cut(Site, Site)
+  | retire(Site)
+
+data Line { number: Int, tick: Tick, request: Request }
+
 // Returns the incidents in order of time. Those at the same tick keep the order of their lines.
 pub fn parse(text: Str, map: Network) -> List<Incident> {
-  var lines = List<(Int, Incident)>()
-  input.each_line(text, (line_number, words) => {
-    lines.push((line_number, parse_incident(words, map, line_number)))
-  })
+  var lines = List<Line>()
+  input.each_line(text, (line_number, words) => lines.push(parse_line(words, map, line_number)))
+  lines.sort_by(line => line.tick)
 
-  lines.sort_by(((_, incident)) => incident.tick)
-  var is_down = List.filled(map.site_count(), false)
-  for (line_number, incident) in lines {
-    :crash(site) | :recover(site) = incident.what else continue
-    goes_down = incident.what is :crash(_)
-    if is_down[site] == goes_down {
-      state = if goes_down { "down" } else { "up" }
-      reason = "site {map.numbers[site]} is already {state} at tick {incident.tick}"
-      fail BadLine { line_number, reason }
+  var ledger = Ledger(map), incidents = List<Incident>()
+  for line in lines {
+    what = ledger.grant(line.request) catch e {
+      fail BadLine { line_number: line.number, reason: "{e.reason} at tick {line.tick}" }
     }
 
-    is_down[site] = goes_down
+    incidents.push(Incident { tick: line.tick, what })
   }
 
-  lines.map(((_, incident)) => incident)
+  incidents
 }
 
-fn parse_incident(words: [Str], map: Network, line_number: Int) -> Incident {
-  misshapen = BadLine { line_number, reason: "expected TICK crash SITE, or TICK recover SITE" }
-  [tick_word, verb, site_word] = words else fail misshapen
-  if verb is not "crash" | "recover" { fail misshapen }
-  tick = whole_number(tick_word, "a tick", line_number)
-  number = whole_number(site_word, "a site", line_number)
-  site = find_site(map.numbers, number)
-    else fail BadLine { line_number, reason: "site {number} isn't in the price list" }
+table Verb | operand_count: Int | usage: Str {
+  crash    | 1                  | "TICK crash SITE, or TICK recover SITE"
+  recover  | 1                  | "TICK crash SITE, or TICK recover SITE"
+  link     | 3                  | "TICK link SITE SITE PRICE"
+  price    | 3                  | "TICK price SITE SITE PRICE"
+  cut      | 2                  | "TICK cut SITE SITE"
+  retire   | 1                  | "TICK retire SITE"
+}
 
-  Incident { tick, what: if verb == "crash" { :crash(site) } else { :recover(site) } }
+fn parse_line(words: [Str], map: Network, line_number: Int) -> Line {
+  verb = Verb.all.first_where(known => words.get(1) == known.name) else fail BadLine {
+    line_number,
+    reason: "expected {Verb.crash.usage}, or a change: link, price, cut or retire",
+  }
+
+  operands = words[2..]
+  if operands.size != verb.operand_count {
+    fail BadLine { line_number, reason: "expected {verb.usage}" }
+  }
+
+  tick = whole_number(words[0], "a tick", line_number)
+  sites = operands.first_items(2).map(word => parse_site(word, map, line_number))
+  request: Request = match verb {
+    :crash => :crash(sites[0])
+    :recover => :recover(sites[0])
+    :link => :link(sites[0], sites[1], whole_number(operands[2], "a price", line_number))
+    :price => :price(sites[0], sites[1], whole_number(operands[2], "a price", line_number))
+    :cut => :cut(sites[0], sites[1])
+    :retire => :retire(sites[0])
+  }
+
+  Line { number: line_number, tick, request }
+}
+
+fn parse_site(word: Str, map: Network, line_number: Int) -> Site {
+  number = whole_number(word, "a site", line_number)
+  find_site(map.numbers, number)
+    else fail BadLine { line_number, reason: "site {number} isn't in the price list" }
+}
+
+type Status = up | down | retired
+data Refusal { reason: Text }
+
+// The network as the lines so far have left it.
+type Ledger {
+  numbers: List<SiteNumber>,
+  statuses: List<Status>,
+  prices: List<Map<Site, Price>>,  // for each site, by neighbor
+}
+
+fn Ledger.new(map: Network) -> Ledger {
+  var ledger = Ledger {
+    numbers: map.numbers,
+    statuses: List.filled(map.site_count(), Status.up),
+    prices: List.filled(map.site_count(), Map<Site, Price>()),
+  }
+
+  for link in map.links { ledger.put(link) }
+  ledger
+}
+
+fn Ledger.grant(edit self, request: Request) -> Happening {
+  match request {
+    :crash(site) => {
+      @set_status(site, :down)
+      :crash(site)
+    }
+    :recover(site) => {
+      @set_status(site, :up)
+      :recover(site)
+    }
+    :link(a, b, price) => {
+      if @find_link(a, b) is not none {
+        fail Refusal { reason: "sites {@numbers[a]} and {@numbers[b]} already have a link" }
+      }
+
+      if a == b {
+        fail Refusal { reason: "site {@numbers[a]} can't be linked to itself" }
+      }
+
+      link = link_between(a, b, price)
+      @put(link)
+      :change(:add(link))
+    }
+    :price(a, b, price) => {
+      link = @existing_link(a, b)
+      @put(Link { ..link, price })
+      :change(:reprice(link, price))
+    }
+    :cut(a, b) => {
+      link = @existing_link(a, b)
+      @remove(link)
+      :change(:cut(link))
+    }
+    :retire(site) => {
+      @set_status(site, :retired)
+      links = @prices[site].map((other, price) => link_between(site, other, price))
+      for link in links { @remove(link) }
+      :change(:retire(site, links.sorted_by(link => (link.low, link.high))))
+    }
+  }
+}
+
+fn link_between(a: Site, b: Site, price: Price) -> Link {
+  Link { price, low: min(a, b), high: max(a, b) }
+}
+
+fn Ledger.refuse_retired(self, site: Site) {
+  if @statuses[site] == :retired {
+    fail Refusal { reason: "site {@numbers[site]} is already retired" }
+  }
+}
+
+fn Ledger.set_status(edit self, site: Site, status: Status) {
+  @refuse_retired(site)
+  if @statuses[site] == status {
+    fail Refusal { reason: "site {@numbers[site]} is already {status.name}" }
+  }
+
+  @statuses[site] = status
+}
+
+fn Ledger.find_link(self, a: Site, b: Site) -> Link? {
+  for site in [a, b] { @refuse_retired(site) }
+  link_between(a, b, try @prices[a].get(b))
+}
+
+fn Ledger.existing_link(self, a: Site, b: Site) -> Link {
+  @find_link(a, b)
+    else fail Refusal { reason: "sites {@numbers[a]} and {@numbers[b]} have no link" }
+}
+
+fn Ledger.put(edit self, link: Link) {
+  @prices[link.low][link.high] = link.price
+  @prices[link.high][link.low] = link.price
+}
+
+fn Ledger.remove(edit self, link: Link) {
+  @prices[link.low].swap_remove(link.high)
+  @prices[link.high].swap_remove(link.low)
 }
