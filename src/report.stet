@@ -1,12 +1,15 @@
 // Words the outcome of a run for the operator.
 import ./changes { Change }
+import ./difference
+import ./forest
 import ./network { Ends, Link, Network, Site }
 import ./simulation { Milestone, Outcome }
 
 // One connected part of the network, and the links that were chosen in it.
 data Part { sites: List<Site> = [], links: List<Link> = [] }
 
-// The sections are the history, each part's tree, and the totals.
+// The sections are the history, each part's tree, what the changes came to, and the totals. `map`
+// is the price list's network.
 pub fn describe(map: Network, outcome: Outcome) -> Text {
   var text = ""
   for entry in outcome.history {
@@ -14,7 +17,20 @@ pub fn describe(map: Network, outcome: Outcome) -> Text {
   }
 
   if not outcome.history.is_empty() { text.add("\n") }
-  for part in parts_of(outcome) { text.add("{describe_part(map, outcome, part)}\n") }
+  retired = retired_sites(outcome)
+  for part in parts_of(outcome) {
+    if part.sites is [site] and retired.has(site) { continue }
+    text.add("{describe_part(map, outcome, part)}\n")
+  }
+
+  if not retired.is_empty() {
+    text.add("retired {list_sites(map, retired.keys().sorted())}\n\n")
+  }
+
+  if outcome.is_finished() and outcome.history.any(entry => entry.milestone is :change(_)) {
+    text.add("{describe_difference(map, outcome.links)}\n")
+  }
+
   text.add("{describe_total(outcome)}\n")
   text.add("{describe_traffic(outcome)}\n")
   text
@@ -128,6 +144,29 @@ fn describe_part(map: Network, outcome: Outcome, part: Part) -> Text {
   for link in part.links { text.add("  link {name(map, link)}, price {link.price}\n") }
   label = if is_finished { "cost" } else { "cost so far" }
   text.add("  {label} {cost(part.links)}\n")
+  text
+}
+
+fn retired_sites(outcome: Outcome) -> Set<Site> {
+  var sites = Set<Site>()
+  for entry in outcome.history {
+    if entry.milestone is :change(:retire(site, _)) { sites.add(site) }
+  }
+
+  sites
+}
+
+// The sites may never have finished the price list's backbone, so it's worked out centrally.
+fn describe_difference(map: Network, links: [Link]) -> Text {
+  listed = forest.cheapest(map).links
+  net = difference.between(listed, links)
+  var text = "against the price list's backbone, cost {cost(listed)}\n"
+  for link in net.removed { text.add("  remove {name(map, link)}, price {link.price}\n") }
+  for link in net.added { text.add("  add {name(map, link)}, price {link.price}\n") }
+  for (link, price) in net.repriced {
+    text.add("  keep {name(map, link)}, price {link.price} to {price}\n")
+  }
+
   text
 }
 
