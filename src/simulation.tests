@@ -187,3 +187,63 @@ test "whenever changes come, each part with no site down finishes with the model
     }
   }
 }
+
+// Read from the sites themselves: the links that one end holds, unless the other end has moved on
+// to a later build, or the link was cut after that build began.
+fn World.held_links(self, cut_at: Map<Ends, Tick>) -> List<Link> {
+  var held = Set<Link>()
+  for site, station in @stations {
+    for edge, link in station.node.state.links {
+      given_up_at = max(@stations[link.other_end(site)].epoch, cut_at.get(link.ends()) else 0)
+      if station.node.state.marks[edge] == :chosen and given_up_at <= station.epoch {
+        held.add(link)
+      }
+    }
+  }
+
+  held.keys()
+}
+
+test "chosen links never form a cycle, even while sites are in different builds" (seed: Int) {
+  var rng = random.new(seed)
+  map = random_network(edit rng, 8)
+  story = random_script(edit rng, map)
+  conditions = Conditions { ..rough, max_delay: rng.between(1, 9), seed }
+  var world = World(map, story.incidents, conditions)
+  var judge = Referee(world.map)
+  var cut_at = Map<Ends, Tick>()
+  while world.transport.next_news() is some(news) {
+    if news is :changed(tick, change) {
+      for link in change.severed() { cut_at[link.ends()] = tick }
+    }
+
+    world.follow(news, edit judge)
+    held = world.held_links(cut_at)
+    expect model_forest(map.site_count(), held).size == held.size
+  }
+
+  reported = run(map, story.incidents, conditions).links
+  expect Set.of(reported.map(link => link.ends()))
+    == Set.of(world.held_links(cut_at).map(link => link.ends()))
+}
+
+test "a site counts as finished only since the last change in its part" (seed: Int) {
+  var rng = random.new(seed)
+  map = random_network(edit rng, 5)
+  story = random_script(edit rng, map)
+  outcome = run(map, story.incidents, Conditions { ..rough, max_delay: 2, seed })
+  for incident in story.incidents {
+    links: List<Link> = match incident.what {
+      :change(:add(link) | :reprice(link, _) | :cut(link)) => [link]
+      :change(:retire(_, own)) => own
+      :crash(_) | :recover(_) => []
+    }
+
+    touched = links.flat_map(link => [outcome.parts[link.low], outcome.parts[link.high]])
+    for site, part in outcome.parts {
+      if touched.has(part) and outcome.finished_at[site] is some(time) {
+        expect time >= incident.tick
+      }
+    }
+  }
+}
