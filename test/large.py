@@ -1,5 +1,5 @@
 #!/usr/bin/env python3
-"""Runs the built program on large networks, with crashes, and compares its links with Prim's."""
+"""Runs the built program on large networks, with crashes and changes, against Prim's method."""
 import heapq
 import os
 import random
@@ -30,7 +30,29 @@ def prim(links):
     return sorted(chosen)
 
 
-def check(name, links):
+def write_changes(file, links, sites, ticks):
+    """Writes a change for each tick, of each kind in turn, and returns the links that are left."""
+    prices = {(low, high): price for price, low, high in links}
+    pairs, retired = list(prices), set()
+    for turn, tick in enumerate(ticks):
+        kind = "retire" if turn % 1000 == 9 else ["link", "price", "cut"][turn % 3]
+        while True:
+            ends = tuple(sorted(random.sample(sites, 2))) if kind == "link" else random.choice(pairs)
+            if (ends in prices) != (kind == "link") and retired.isdisjoint(ends):
+                break
+        if kind == "retire":
+            retired.add(ends[1])
+            file.write(f"{tick} retire {ends[1]}\n")
+        elif kind == "cut":
+            del prices[ends]
+            file.write(f"{tick} cut {ends[0]} {ends[1]}\n")
+        else:
+            prices[ends] = random.randrange(50)
+            file.write(f"{tick} {kind} {ends[0]} {ends[1]} {prices[ends]}\n")
+    return [(price, *ends) for ends, price in prices.items() if retired.isdisjoint(ends)]
+
+
+def check(name, links, change_ticks=()):
     with open("prices", "w") as file:
         file.writelines(f"{low} {high} {price}\n" for price, low, high in links)
     sites = sorted({site for link in links for site in link[1:]})
@@ -38,6 +60,7 @@ def check(name, links):
         for site in random.sample(sites, len(sites) // 10):
             tick = random.randrange(2000)
             file.write(f"{tick} crash {site}\n{tick + random.randrange(500)} recover {site}\n")
+        links = write_changes(file, links, sites, change_ticks)
     command = [os.environ["PROGRAM"], "prices", "script"]
     output = subprocess.run(command, stdout=subprocess.PIPE, text=True, check=True).stdout
     printed = re.findall(r"^  link (\d+)-(\d+), price (\d+)$", output, re.M)
@@ -57,3 +80,5 @@ check("scattered", scattered(20_000, 100_000))
 check("complete, with equal prices", [(1, low, high) for high in range(400) for low in range(high)])
 check("one hub", [(site % 7, 0, site) for site in range(1, 50_000)])
 check("one long chain of joins", [(site, site, site + 1) for site in range(50_000)])
+check("twenty spread-out changes", scattered(10_000, 50_000), range(10**6, 21 * 10**6, 10**6))
+check("many changes at one tick", scattered(10_000, 50_000), [3000] * 30_000)
