@@ -46,7 +46,11 @@ pub fn apply(map: Network, changes: [Change]) -> Network {
 
   if changes.is_empty() { return map }
   var is_there = Map<Link, Bool>()
-  for change in changes {
+  for at, change in changes {
+    invariant every link: Link {
+      is_left(link, map.links, changes[..at]) == (is_there.get(link) else map.links.has(link))
+    }
+
     match change {
       :add(link) => is_there[link] = true
       :reprice(link, price) => {

@@ -59,7 +59,7 @@ proof fn settled(links: [Link], site: Int) {
   }
 }
 
-proof fn spans_itself(links: [Link]) {
+pub proof fn spans_itself(links: [Link]) {
   claim spans_all(links, links)
 
   if not links.is_empty() { spans_itself(links[..links.size - 1]) }

@@ -31,9 +31,13 @@ pub spec fn in_order(links: [Link]) -> Bool {
 }
 
 // What identifies a link, whatever its price.
-pub data Ends { low: Site, high: Site }
+pub data Ends { low: Site, high: Site } where low < high
 
-pub fn Link.ends(self) -> Ends { Ends { low: @low, high: @high } }
+pub fn Link.ends(self) -> Ends {
+  claim result.low == @low and result.high == @high
+
+  Ends { low: @low, high: @high }
+}
 
 pub fn Link.other_end(self, site: Site) -> Site {
   require site == @low or site == @high

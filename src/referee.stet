@@ -25,10 +25,15 @@ pub type Referee {
     every term in terms { term.until <= @latest }
   }
 
+// The referee's answer is the one for this network.
+pub spec fn Referee.knows(self, map: Network) -> Bool {
+  @cheapest.links == forest_of(map.links)
+    and @cheapest.parts.size == map.numbers.size
+    and every site, part in @cheapest.parts { part == part_of(map.links, site) }
+}
+
 pub fn Referee.new(map: Network) -> Referee {
-  claim result.cheapest.links == forest_of(map.links)
-  claim result.cheapest.parts.size == map.site_count()
-  claim every site, part in result.cheapest.parts { part == part_of(map.links, site) }
+  claim result.knows(map)
   claim every link: Link {
     every epoch: Epoch { result.allows(link, epoch) == forest_of(map.links).has(link) }
   }
@@ -43,9 +48,7 @@ pub fn Referee.new(map: Network) -> Referee {
 // cheapest forest of its own time.
 pub fn Referee.revise(edit self, map: Network, now: Epoch) {
   require now > @latest
-  claim @cheapest.links == forest_of(map.links)
-  claim @cheapest.parts.size == map.site_count()
-  claim every site, part in @cheapest.parts { part == part_of(map.links, site) }
+  claim @knows(map)
   claim every link: Link {
     every epoch: Epoch {
       @allows(link, epoch)
@@ -58,6 +61,17 @@ pub fn Referee.revise(edit self, map: Network, now: Epoch) {
   cheapest = forest.cheapest(map)
   since = Map.of(cheapest.links, link => (link, @since.get(link) else now))
   for link, from in @since {
+    invariant every other: Link {
+      every epoch: Epoch {
+        covers(@past, other, epoch)
+          == (covers(old @past, other, epoch)
+            or (not _rest.has(other)
+              and not since.has(other)
+              and @since.get(other) is some(start)
+              and start <= epoch < now))
+      }
+    }
+
     if not since.has(link) {
       @past.get_or_insert(link, []).push(Term { from, until: now })
     }
@@ -69,8 +83,11 @@ pub fn Referee.revise(edit self, map: Network, now: Epoch) {
 }
 
 fn Referee.allows(self, link: Link, epoch: Epoch) -> Bool {
-  (@since.get(link) is some(from) and from <= epoch)
-    or (@past.get(link) is some(terms) and terms.any(term => term.from <= epoch < term.until))
+  (@since.get(link) is some(from) and from <= epoch) or covers(@past, link, epoch)
+}
+
+fn covers(past: Map<Link, List<Term>>, link: Link, epoch: Epoch) -> Bool {
+  past.get(link) is some(terms) and terms.any(term => term.from <= epoch < term.until)
 }
 
 pub fn Referee.witness_choice(edit self, link: Link, epoch: Epoch) {
@@ -120,6 +137,8 @@ pub fn Referee.final_links(
   claim every link in @cheapest.links {
     if progress[link.low] == :finished or progress[link.high] == :finished { result.has(link) }
   }
+
+  claim if every stage in progress { stage == :finished } { result == @cheapest.links }
 
   // Only between outdated sites can a link be left over from an earlier build.
   claim every link in result {

@@ -35,6 +35,8 @@ pub fn left_down(incidents: [Incident], site_count: Size) -> List<Bool> {
 }
 
 pub fn changes_in(incidents: [Incident]) -> List<Change> {
+  claim result.is_empty() == every incident in incidents { incident.what is not :change(_) }
+
   incidents.filter_map(incident => if incident.what is :change(change) {
     some(change)
   } else {

@@ -2,7 +2,7 @@
 import ./agenda { Time }
 import ./changes { Change }
 import ./forest { forest_of, part_of }
-import ./forest_proofs { has_no_cycle, same_parts }
+import ./forest_proofs { has_no_cycle, same_parts, spans_itself }
 import ./messages { Edge, Fragment, Stamped }
 import ./method { Action }
 import ./network { Ends, Link, Network, Site, links_at }
@@ -56,6 +56,7 @@ type World {
   early_questions: Int = 0,
 }
   claim @transport.links == @map.links
+  claim every method { @map.numbers == (old @map).numbers }
   claim every site, own in @own_links { own == links_at(@map.links, site) }
 
   // Once a site has heard of any change, it and the transport agree on what each edge stands for.
@@ -91,7 +92,10 @@ pub fn run(map: Network, incidents: [Incident], conditions: Conditions) -> Outco
   // Every site is in its own part of the network, and the finished trees connect just those parts.
   claim result.parts.size == map.site_count()
   claim every site, part in result.parts { part == part_of(links, site) }
-  claim every link in links { result.parts[link.low] == result.parts[link.high] }
+  claim every link in links { result.parts[link.low] == result.parts[link.high] } by {
+    spans_itself(links)
+  }
+
   claim every site, part in result.parts {
     if result.is_finished() { part == part_of(result.links, site) }
   } by {
@@ -109,7 +113,11 @@ pub fn run(map: Network, incidents: [Incident], conditions: Conditions) -> Outco
   claim if not result.is_down.has(true) { result.is_finished() }
 
   var world = World(map, incidents, conditions), judge = Referee(world.map)
-  while world.transport.next_news() is some(news) { world.follow(news, edit judge) }
+  while world.transport.next_news() is some(news) {
+    invariant judge.knows(world.map) and world.map.numbers == map.numbers
+
+    world.follow(news, edit judge)
+  }
 
   // These come from the script, so a line that the run missed can't excuse a wrong tree or a stall.
   is_down = left_down(incidents, map.site_count())
@@ -117,24 +125,12 @@ pub fn run(map: Network, incidents: [Incident], conditions: Conditions) -> Outco
     panic("the run missed a change")
   }
 
-  // A site hasn't really finished if its part has changed since its build began.
   epochs = world.stations.map(station => station.epoch)
   changed_at = last_changes(incidents, judge.cheapest.parts)
-  var finished_at = List.filled_by(epochs.size, site => if epochs[site] < changed_at[site] {
-    none
-  } else {
-    world.finished_at[site]
-  })
-
-  for incident in incidents {
-    if incident.what is :change(:retire(site, _)) { finished_at[site] = incident.tick }
-  }
-
+  is_outdated = List.filled_by(epochs.size, site => epochs[site] < changed_at[site])
+  finished_at = world.finish_times(incidents, is_outdated)
   is_finished = finished_at.map(time => time is not none)
-  progress = List.filled_by(
-    epochs.size,
-    site => progress_of(is_finished[site], epochs[site] < changed_at[site]),
-  )
+  progress = List.filled_by(epochs.size, site => progress_of(is_finished[site], is_outdated[site]))
   judge.check_stalls(is_finished, is_down)
   Outcome {
     history: world.history,
@@ -147,6 +143,20 @@ pub fn run(map: Network, incidents: [Incident], conditions: Conditions) -> Outco
   }
 }
 
+// A site hasn't really finished if its part has changed since its build began.
+fn World.finish_times(self, incidents: [Incident], is_outdated: [Bool]) -> List<Time?> {
+  var times = copy @finished_at
+  for site, is_behind in is_outdated {
+    if is_behind { times[site] = none }
+  }
+
+  for incident in incidents {
+    if incident.what is :change(:retire(site, _)) { times[site] = incident.tick }
+  }
+
+  times
+}
+
 table progress_of(is_finished: Bool, is_outdated: Bool) -> Progress {
   true  | _     => :finished
   false | true  => :outdated
@@ -155,6 +165,11 @@ table progress_of(is_finished: Bool, is_outdated: Bool) -> Progress {
 
 // For each site, the tick of the last change to a link of any site in its part, or else 0.
 fn last_changes(incidents: [Incident], parts: [Site]) -> List<Tick> {
+  claim result.size == parts.size
+  claim if changes_in(incidents).is_empty() {
+    every tick in result { tick == 0 }
+  }
+
   var latest = List<Tick>.filled(parts.size, 0)
   for incident in incidents {
     :change(change) = incident.what else continue
@@ -202,6 +217,9 @@ fn World.new(listed: Network, incidents: [Incident], conditions: Conditions) -> 
 }
 
 fn World.follow(edit self, news: News, edit judge: Referee) {
+  proved require judge.knows(@map)
+  claim judge.knows(@map)
+
   match news {
     :started(site) => @wake(site, edit judge)
     :crashed(site) => @record(:crash(site))
@@ -235,6 +253,8 @@ fn World.note(edit self, tick: Tick, change: Change, edit judge: Referee) {
 
 // All of a tick's changes are made together, so that they share one build.
 fn World.settle(edit self, tick: Tick, edit judge: Referee) {
+  claim judge.knows(@map)
+
   batch = replace(edit @pending, [])
   map = changes.apply(@map, batch)
   own_links = links_by_site(map)
@@ -275,6 +295,8 @@ fn World.deliver(edit self, site: Site, edge: Edge, stamped: Stamped, edit judge
 }
 
 fn World.perform(edit self, site: Site, actions: [Action], edit judge: Referee) {
+  require not @unheard.has(site)
+
   // Each message goes out from this site, and the referee hears of its choices and no others.
   spec links = (old @stations)[site].node.state.links
   claim every action in actions {

@@ -173,6 +173,10 @@ pub fn Transport.rewire(edit self, map: Network, severed: [Link]) {
   @links = proof_only(map.links)
 }
 
+spec fn is_listed(first_lanes: Map<Ends, LaneId>, id: Int) -> Bool {
+  any _, first in first_lanes { id == first or id == first + 1 }
+}
+
 spec fn keeps_channels(was: [Lane], now: [Lane]) -> Bool {
   was.size <= now.size and every id, lane in was { now[id].channel == lane.channel }
 }
@@ -184,12 +188,26 @@ fn wire(
   edit lanes: List<Lane>,
   edit first_lanes: Map<Ends, LaneId>,
 ) -> List<List<LaneId>> {
+  proved require is_indexed(lanes, first_lanes)
+  claim is_wired(map.links, lanes, result) and is_indexed(lanes, first_lanes)
+  claim every _, id in first_lanes { not lanes[id].is_cut() and not lanes[id + 1].is_cut() }
+  claim keeps_channels(old lanes, lanes)
+  claim every id in 0..old lanes.size { lanes[id].is_cut() or is_listed(old first_lanes, id) }
+
   for edit lane in lanes { lane.edge = none }
   var outgoing = List.filled(map.site_count(), List<LaneId>())
 
   // The links come cheapest first, which is also how each site numbers its edges.
   for at, link in map.links {
     invariant is_wired(map.links[..at], lanes, outgoing)
+    invariant is_indexed(lanes, first_lanes) and keeps_channels(old lanes, lanes)
+    invariant every ends, first in first_lanes {
+      first >= old lanes.size or (old first_lanes).get(ends) == first
+    }
+
+    invariant every lane in 0..old lanes.size {
+      lanes[lane].is_cut() or is_listed(old first_lanes, lane)
+    }
 
     id = first_lanes.get_or_insert(link.ends(), lanes.size)
     if id == lanes.size {
@@ -204,6 +222,7 @@ fn wire(
     outgoing[link.high].push(id + 1)
   }
 
+  first_lanes.retain((_, id) => not lanes[id].is_cut() and not lanes[id + 1].is_cut())
   outgoing
 }
 
