@@ -74,6 +74,30 @@ test "the examples print what README.md shows" with scenarios {
   })
 }
 
+const example_changes: [u8] = embed "../examples/changes.txt"
+
+test "the example's changes come to what README.md shows" with scenarios {
+  expected = """
+    retired site 4
+
+    against the price list's backbone, cost 22
+      remove 1-4, price 6
+      remove 3-4, price 2
+      remove 4-5, price 7
+      add 2-3, price 6
+      add 3-5, price 5
+      keep 1-2, price 3 to 4
+
+    total cost 19
+    """
+
+  scenarios.run(main, autostart: false, () => {
+    write_file("prices", example_prices)
+    write_file("changes", example_changes)
+    expect run_command("prices changes").stdout.contains(expected)
+  })
+}
+
 test "a site that's down from the start catches up when it recovers" with scenarios {
   expected = """
     tick 0: site 1 crashes

@@ -37,7 +37,8 @@ def write_changes(file, links, sites, ticks):
     for turn, tick in enumerate(ticks):
         kind = "retire" if turn % 1000 == 9 else ["link", "price", "cut"][turn % 3]
         while True:
-            ends = tuple(sorted(random.sample(sites, 2))) if kind == "link" else random.choice(pairs)
+            picked = random.sample(sites, 2) if kind == "link" else random.choice(pairs)
+            ends = tuple(sorted(picked))
             if (ends in prices) != (kind == "link") and retired.isdisjoint(ends):
                 break
         if kind == "retire":
