@@ -1,4 +1,5 @@
 // The changes that a script can make to a network.
+import ./messages { Epoch }
 import ./network { Link, Network, Price, Site }
 
 // A link that's there already is given at the price that it had until then.
@@ -7,6 +8,10 @@ pub type Change =
   | reprice(Link, price: Price)
   | cut(Link)
   | retire(Site, links: List<Link>)  // all of the site's links, in order of their ends
+
+// A spare link's new price, which is no lower than its last. It calls for no rebuild, since a link
+// that was rightly chosen stays right when others get dearer.
+pub data Rise { tick: Epoch, price: Price }
 
 // The links whose ends this change disconnects.
 pub fn Change.severed(self) -> List<Link> {

@@ -1,7 +1,7 @@
 // One site's part in the method of Gallager, Humblet and Spira (1983): what it does with each
 // message that it's ready for. It knows nothing of the network but its own links.
 import ./messages { Edge, Fragment, Letter, Message, Stage }
-import ./network { Link, Site, comes_before, in_order }
+import ./network { Link, Price, Site, comes_before, in_order, is_aligned }
 
 part method_rules
 
@@ -30,7 +30,8 @@ pub type State {
   // A site holds only links of its own, cheapest first, and never gains or loses one.
   claim every link in @links { link.low == @site or link.high == @site }
   claim in_order(@links) and @marks.size == @links.size
-  claim every method { @site == old @site and @links == old @links }
+  claim every method { @site == old @site }
+  claim every method except [raise] { @links == old @links }
 
   // A site's level never falls. That rests on the check in `enter`.
   claim every method { @stage.fragment.level >= old @stage.fragment.level }
@@ -132,6 +133,26 @@ pub fn State.handle(edit self, letter: Letter, edit actions: List<Action>) {
     :finish => @finish(edit actions)
   }
 }
+
+// Takes up a link's higher price, unless it has been tested or would move to another edge.
+pub fn State.raise(edit self, link: Link, price: Price) {
+  require price >= link.price
+  claim is_aligned(old @links, @links) and identical(self, State { ..old self, links: @links })
+  claim every edge, was in old @links {
+    @links[edge] == was or (was == link and @links[edge].price == price)
+  }
+
+  raised = Link { ..link, price }
+  edge = @links.partition_point(own => own.is_cheaper_than(link))
+  if @links.get(edge) == link
+      and @marks[edge] == :untested
+      and beats(raised, @links.get(edge + 1)) {
+    @links[edge] = raised
+  }
+}
+
+// The cheapest way out that this search has found, at the price that it was found at.
+pub fn State.way_out(self) -> Link? { @best?.link }
 
 fn State.choose(edit self, edge: Edge, edit actions: List<Action>) {
   @marks[edge] = :chosen

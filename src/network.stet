@@ -39,6 +39,11 @@ pub fn Link.ends(self) -> Ends {
   Ends { low: @low, high: @high }
 }
 
+// The lists have the same links in the same order, apart from their prices.
+pub spec fn is_aligned(a: [Link], b: [Link]) -> Bool {
+  a.size == b.size and every at, link in a { b[at].low == link.low and b[at].high == link.high }
+}
+
 pub fn Link.other_end(self, site: Site) -> Site {
   require site == @low or site == @high
 

@@ -1,14 +1,13 @@
 // A site that follows the method, and holds back each message until it's ready for it.
 import ./messages { Letter, Stage }
 import ./method { Action, State, keeps_marks }
-import ./network { Link, Site }
+import ./network { Link, Price, Site }
 
 pub type Node { pub readonly state: State, pub readonly waiting: List<Letter> = [] }
   // No message is left waiting once the site is ready for it.
   claim every letter in @waiting { @state.stage.must_wait(letter) }
-  claim every method {
-    @state.site == (old @state).site and @state.links == (old @state).links
-  }
+  claim every method { @state.site == (old @state).site }
+  claim every method except [raise] { @state.links == (old @state).links }
 
   // The state is never swapped for one that has forgotten a level or a choice.
   claim every method {
@@ -24,6 +23,8 @@ pub fn Node.new(site: Site, take links: List<Link>) -> Node {
 }
 
 pub fn Node.is_finished(self) -> Bool { @state.stage.phase == :finished }
+
+pub fn Node.raise(edit self, link: Link, price: Price) { @state.raise(link, price) }
 
 // Waking a site that's awake does nothing.
 pub fn Node.wake(edit self) -> List<Action> {

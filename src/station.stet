@@ -2,12 +2,17 @@
 // the network as it was at the build's epoch. The ends of the changed links start it, and the rest
 // start over as its messages reach them. The method sends a message over every link, and lets any
 // sites wake first, so a rebuild reaches the whole part with no message of its own.
+import ./changes { Rise }
 import ./messages { Edge, Epoch, Letter, Stamped }
 import ./method { Action, keeps_marks }
-import ./network { Link, Site, in_order }
+import ./network { Ends, Link, Site, in_order, is_aligned }
 import ./node { Node }
 
-pub type Station { pub readonly epoch: Epoch = 0, pub readonly node: Node }
+pub type Station {
+  pub readonly epoch: Epoch = 0,
+  pub readonly node: Node,
+  pub readonly rises: Map<Ends, Rise> = Map(),  // each link's latest, since the site last started
+}
   claim every method {
     @node.state.site == (old @node).state.site and @epoch >= old @epoch
   }
@@ -20,18 +25,52 @@ pub type Station { pub readonly epoch: Epoch = 0, pub readonly node: Node }
     }
   }
 
-  claim every method except [start_over] { @node.state.links == (old @node).state.links }
+  // Without a rise, a site's links stay just as they were given.
+  claim every method except [start_over, raise] {
+    if (old @rises).is_empty() {
+      @rises.is_empty() and @node.state.links == (old @node).state.links
+    }
+  }
 
 pub fn Station.new(take node: Node) -> Station { Station { node } }
+
+// Learns of a rise, and stays where it was in its build. `link` has the price from before.
+pub fn Station.raise(edit self, link: Link, rise: Rise) {
+  spec was = (old @node).state
+  claim @epoch == old @epoch and @node.waiting == (old @node).waiting
+  claim @node.state.stage == was.stage and @node.state.marks == was.marks
+  claim is_aligned(was.links, @node.state.links)
+  claim every own: Link {
+    @latest(own).price
+      == if own.ends() == link.ends() { rise.price } else { (old self).latest(own).price }
+  }
+
+  @rises[link.ends()] = rise
+  @node.raise(link, rise.price)
+}
+
+// One of the site's links, at the last price that it has learned.
+pub fn Station.latest(self, link: Link) -> Link {
+  Link { ..link, price: @rises.get(link.ends())?.price else link.price }
+}
+
+pub fn Station.latest_links(self) -> List<Link> { @node.state.links.map(link => @latest(link)) }
 
 // Waking a site that's awake does nothing.
 pub fn Station.wake(edit self) -> List<Action> {
   claim @epoch == old @epoch and last Node.wake returned done and done == result
 
+  if @node.state.stage.phase == :asleep and not @rises.is_empty() {
+    if not @node.waiting.is_empty() { panic("a site heard a message before it started") }
+    @node = Node(@node.state.site, @latest_links())
+    @rises.clear()
+  }
+
   @node.wake()
 }
 
-// Forgets the last build, and wakes alone in a later one. `links` are the site's own.
+// Forgets the last build, and wakes alone in a later one. `links` are the site's own, and any rise
+// since that build's tick is applied to them.
 pub fn Station.start_over(edit self, epoch: Epoch, take links: List<Link>) -> List<Action> {
   require epoch > @epoch
   proved require every link in links {
@@ -39,8 +78,13 @@ pub fn Station.start_over(edit self, epoch: Epoch, take links: List<Link>) -> Li
   }
 
   claim @epoch == epoch and last Node.wake returned done and done == result
-  claim if in_order(old links) { @node.state.links == old links }
+  claim if in_order(old links) and (old @rises).is_empty() { @node.state.links == old links }
 
+  for edit link in links {
+    if @rises.get(link.ends()) is some(rise) and rise.tick > epoch { link.price = rise.price }
+  }
+
+  @rises.clear()
   @epoch = epoch
   @node = Node(@node.state.site, links)
   @node.wake()
@@ -65,7 +109,7 @@ pub fn Station.receive(edit self, edge: Edge, stamped: Stamped) -> List<Action> 
   if stamped.epoch < @epoch { return [] }
   letter = Letter { edge, message: stamped.message }
   if stamped.epoch == @epoch { return @node.receive(letter) }
-  waking = @start_over(stamped.epoch, @node.state.links)
+  waking = @start_over(stamped.epoch, @latest_links())
   waking + @node.receive(letter)
 }
 

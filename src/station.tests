@@ -44,3 +44,35 @@ test "a question counts as early just when it's kept waiting" {
   _ = station.receive(1, question)
   expect is_early == not station.node.waiting.is_empty()
 }
+
+test "a site wakes with the prices that rose while it was asleep" {
+  var station = Station(Node(1, [to_0, to_2]))
+  station.raise(to_0, Rise { tick: 3, price: 6 })
+  expect station.wake() == [:choose(0), :send(0, :connect(0))]
+  expect station.node.state.links == [to_2, Link { ..to_0, price: 6 }] and station.epoch == 0
+}
+
+test "a site starts over with its raised prices, even in a build from before they rose" {
+  var station = merged_station()
+  station.raise(to_2, Rise { tick: 8, price: 6 })
+  _ = if each(true, false) {
+    station.hear(0, each(7, 8, 9), :connect(0))
+  } else {
+    station.start_over(7, [to_0, to_2])
+  }
+
+  expect station.node.state.links == [to_0, Link { ..to_2, price: 6 }]
+}
+
+test "a rise doesn't outlast a later price" {
+  var station = merged_station()
+  station.raise(to_2, Rise { tick: 8, price: 6 })
+  _ = station.start_over(each(8, 9), [to_0, to_2])
+  expect station.latest_links() == [to_0, to_2]
+}
+
+test "a site that's searching reports a raised price, if the link keeps its place" {
+  var station = merged_station()
+  station.raise(to_2, Rise { tick: 8, price: 6 })
+  expect station.hear(1, 0, :accept) == [:send(0, :report(Link { ..to_2, price: 6 }))]
+}

@@ -1,7 +1,7 @@
 // The transport and a site each number the site's links cheapest first. They take up a raised price
 // at different times, so their numbers can differ, and this translates between them.
 import ./messages { Edge }
-import ./network { Ends, Link, Site }
+import ./network { Ends, Link, Site, is_aligned }
 
 data Patch { inward: List<Edge>, outward: List<Edge> }
 
@@ -25,10 +25,6 @@ pub fn Switchboard.outward(self, site: Site, edge: Edge) -> Edge {
 pub spec fn Switchboard.fits(self, site: Site, wired: [Link], held: [Link]) -> Bool {
   patch = @patches.get(site) else return is_aligned(wired, held)
   leads_to(patch.inward, wired, held) and leads_to(patch.outward, held, wired)
-}
-
-spec fn is_aligned(from: [Link], to: [Link]) -> Bool {
-  from.size == to.size and every edge, link in from { to[edge].ends() == link.ends() }
 }
 
 spec fn leads_to(edges: [Edge], from: [Link], to: [Link]) -> Bool {
