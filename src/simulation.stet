@@ -289,7 +289,7 @@ fn World.wake(edit self, site: Site, edit judge: Referee) {
 fn World.deliver(edit self, site: Site, edge: Edge, stamped: Stamped, edit judge: Referee) {
   if @stations[site].is_early_question(edge, stamped) { @early_questions += 1 }
   epoch = @stations[site].epoch
-  actions = @stations[site].receive(edge, stamped)
+  actions = @stations[site].respond(edge, stamped)
   if @stations[site].epoch != epoch { @give_up_links(site) }
   @perform(site, actions, edit judge)
 }

@@ -90,7 +90,38 @@ pub fn Station.start_over(edit self, epoch: Epoch, take links: List<Link>) -> Li
   @node.wake()
 }
 
-pub fn Station.receive(edit self, edge: Edge, stamped: Stamped) -> List<Action> {
+// A search may go by prices from before a rise. Those are too low, so if the winner's own price
+// still holds, it's truly the cheapest way out. If it doesn't, this site can't tell, and begins the
+// rebuild that the rise was spared.
+pub fn Station.respond(edit self, edge: Edge, stamped: Stamped) -> List<Action> {
+  // A site never asks to connect on the strength of a price that has since risen.
+  claim if asks_to_connect(result) and @node.state.way_out() is some(link) {
+    @latest(link).price <= link.price
+  }
+
+  // Nothing else makes it depart from the method, or begin a build.
+  claim last Station.receive(stepped, way, heard) returned done
+    and (way, heard) == (edge, stamped)
+    and if asks_to_connect(done)
+        and stepped.node.state.way_out() is some(link)
+        and stepped.latest(link).price > link.price {
+          last Station.start_over returned waking and waking == result
+        } else {
+          result == done and identical(self, stepped)
+        }
+
+  actions = @receive(edge, stamped)
+  link = @node.state.way_out() else return actions
+  rise = @rises.get(link.ends()) else return actions
+  if rise.price <= link.price or not asks_to_connect(actions) { return actions }
+  @start_over(rise.tick, @latest_links())
+}
+
+fn asks_to_connect(actions: [Action]) -> Bool {
+  actions.any(action => action is :send(_, :connect(_)))
+}
+
+fn Station.receive(edit self, edge: Edge, stamped: Stamped) -> List<Action> {
   claim @epoch == max(old @epoch, stamped.epoch)
 
   // A message of an earlier build has no effect. The method gets any other, and all that it asks

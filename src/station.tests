@@ -6,7 +6,7 @@ const to_2 = Link { price: 5, low: 1, high: 2 }
 const pair = Fragment { level: 1, core: to_0 }
 
 fn Station.hear(edit self, edge: Edge, epoch: Epoch, message: Message) -> List<Action> {
-  @receive(edge, Stamped { epoch, message })
+  @respond(edge, Stamped { epoch, message })
 }
 
 // Site 1, once it has merged with site 0 in the first build.
@@ -75,4 +75,30 @@ test "a site that's searching reports a raised price, if the link keeps its plac
   var station = merged_station()
   station.raise(to_2, Rise { tick: 8, price: 6 })
   expect station.hear(1, 0, :accept) == [:send(0, :report(Link { ..to_2, price: 6 }))]
+}
+
+// Site 1 has reported its link to site 2 as a way out, and then that's given this price.
+fn overtaken_station(price: Int) -> Station {
+  var station = merged_station()
+  expect station.hear(1, 0, :accept) == [:send(0, :report(to_2))]
+  station.raise(to_2, Rise { tick: 8, price })
+  station
+}
+
+test "a site rebuilds rather than connect over a link that won at its old price" {
+  var station = overtaken_station(9)
+  rival = Link { price: 6, low: 0, high: 2 }
+  expect station.hear(0, 0, :report(rival)) == [:choose(0), :send(0, :connect(0))]
+  expect station.epoch == 8 and station.node.state.links == [to_0, Link { ..to_2, price: 9 }]
+}
+
+test "a site goes on if its raised link loses even at the old price" {
+  var station = overtaken_station(9)
+  expect station.hear(0, 0, :report(Link { price: 4, low: 0, high: 2 })) == []
+  expect station.epoch == 0
+}
+
+test "a site connects over a link whose price was only repeated" {
+  var station = overtaken_station(5)
+  expect station.hear(0, 0, :report(none)) == [:choose(1), :send(1, :connect(1))]
 }
