@@ -1,9 +1,10 @@
 // Watches a run with the whole map in hand, and stops the program if a site ever makes a wrong
 // choice. Nothing that it knows reaches a site.
+import ./changes { Rise }
 import ./forest { Forest, forest_of, part_of }
 import ./forest_proofs { has_no_cycle, never_has_a_cycle }
 import ./messages { Epoch }
-import ./network { Ends, Link, Network }
+import ./network { Ends, Link, Network, Price }
 
 // How far a site has got. It's outdated if it's still in a build from before its part's last
 // change.
@@ -18,6 +19,8 @@ pub type Referee {
   since: Map<Link, Epoch>,  // when each of that forest's links came into it
   past: Map<Link, List<Term>> = Map(),
   chosen: Map<Ends, Epoch> = Map(),  // the latest build in which each link was chosen
+  rises: Map<Ends, List<Rise>> = Map(),
+  stand_ins: Set<(Link, Epoch)> = Set(),  // the links that rises have brought into a build's forest
 }
   claim every link: Link { @since.has(link) == @cheapest.links.has(link) }
   claim every _, epoch in @since { epoch <= @latest }
@@ -90,9 +93,64 @@ fn covers(past: Map<Link, List<Term>>, link: Link, epoch: Epoch) -> Bool {
   past.get(link) is some(terms) and terms.any(term => term.from <= epoch < term.until)
 }
 
+pub fn Referee.witness_rise(edit self, link: Link, rise: Rise) {
+  @rises.get_or_insert(link.ends(), []).push(rise)
+}
+
+// The highest price that a rise has given the link since this build's tick.
+fn Referee.raised_price(self, link: Link, epoch: Epoch) -> Price? {
+  rises = try @rises.get(link.ends())
+  rises.filter(rise => rise.tick > epoch).map(rise => rise.price).max()
+}
+
+fn Referee.as_raised(self, link: Link, epoch: Epoch) -> Link {
+  Link { ..link, price: max(link.price, @raised_price(link, epoch) else link.price) }
+}
+
+// Works out a build's forest again, with the rises since its tick. `map` is the network as it was
+// then. That takes a pass over the network, so it's put off until a choice isn't approved.
+pub fn Referee.reconsider(edit self, map: Network, epoch: Epoch) {
+  // Only the links of that forest are let in, and only to this build.
+  claim last forest.cheapest(raised) returned _
+    and is_permutation(raised.links, map.links.map(link => (old self).as_raised(link, epoch)))
+    and every entry: (Link, Epoch) {
+      if @stand_ins.has(entry) {
+        (old @stand_ins).has(entry) or (entry.1 == epoch and forest_of(raised.links).has(entry.0))
+      }
+    }
+
+  links = map.links.map(link => @as_raised(link, epoch))
+  for link in forest.cheapest(Network(map.numbers, links)).links {
+    if not @allows(link, epoch) { @stand_ins.add((link, epoch)) }
+  }
+}
+
+pub fn Referee.approves(self, link: Link, epoch: Epoch) -> Bool {
+  // No link is first chosen at a price that has since risen, or from outside its build's forest.
+  claim if result and not @was_chosen_since(link, epoch) {
+    (@allows(link, epoch) or @stand_ins.has((link, epoch)))
+      and every rise in @rises.get(link.ends()) else [] {
+        rise.tick <= epoch or rise.price <= link.price
+      }
+  }
+
+  if @raised_price(link, epoch) is some(price) {
+    // A site that lets a newcomer in goes by the newcomer's choice, and not by its own price.
+    if @was_chosen_since(link, epoch) { return true }
+    if price > link.price { return false }
+  }
+
+  @allows(link, epoch) or @stand_ins.has((link, epoch))
+}
+
+fn Referee.was_chosen_since(self, link: Link, epoch: Epoch) -> Bool {
+  @chosen.get(link.ends()) is some(latest) and latest >= epoch
+}
+
 pub fn Referee.witness_choice(edit self, link: Link, epoch: Epoch) {
   // A wrong choice is never passed over, and a right one is never left out.
-  claim (old self).allows(link, epoch)
+  claim (old self).approves(link, epoch)
+  claim if @rises.is_empty() and @stand_ins.is_empty() { (old self).allows(link, epoch) }
   claim @chosen.get(link.ends()) == max(epoch, (old @chosen).get(link.ends()) else epoch)
 
   // The referee never fills in a link for the sites, or forgets one that they chose.
@@ -100,7 +158,7 @@ pub fn Referee.witness_choice(edit self, link: Link, epoch: Epoch) {
     other == link.ends() or @chosen.get(other) == (old @chosen).get(other)
   }
 
-  if not @allows(link, epoch) { panic("a site chose a link that isn't in the cheapest tree") }
+  if not @approves(link, epoch) { panic("a site chose a link that isn't in the cheapest tree") }
   edit last = @chosen.get_or_insert(link.ends(), epoch)
   last = max(last, epoch)
 }
@@ -115,9 +173,14 @@ pub fn Referee.witness_cut(edit self, link: Link) {
   @chosen.swap_remove(link.ends())
 }
 
-// `epochs` has each site's build. A link is given up once either end has moved on to a later one.
+// `epoch` is the later of its ends' builds, since a link is given up once either has moved on.
+pub fn Referee.is_chosen_in(self, link: Link, epoch: Epoch) -> Bool {
+  @chosen.get(link.ends()) == epoch
+}
+
+// `epochs` has each site's build.
 fn Referee.is_chosen(self, link: Link, epochs: [Epoch]) -> Bool {
-  @chosen.get(link.ends()) == max(epochs[link.low], epochs[link.high])
+  @is_chosen_in(link, max(epochs[link.low], epochs[link.high]))
 }
 
 // The links that are still chosen, cheapest first. `map` is the network as it is now.

@@ -82,3 +82,27 @@ test "the referee stops a left-over link at a site that's up to date, or that cl
     () => referee.final_links(repriced(), [0, 10, 0, 0], [Progress.outdated; 4])
   ) fails tasks.StopReport { .. }
 }
+
+test "after a rise, a build is held to the forest of the raised prices" {
+  var referee = triangle()
+  referee.witness_rise(second, Rise { tick: 10, price: 9 })
+  referee.reconsider(triangle_map(), 0)
+  expect referee.approves(first, 0) and referee.approves(third, 0)
+  expect not referee.approves(Link { ..second, price: each(5, 9) }, 0)
+}
+
+test "a repeated price, or a rise from before the build, lets no other link in" {
+  var referee = triangle()
+  referee.witness_rise(second, each(Rise { tick: 30, price: 5 }, Rise { tick: 20, price: 9 }))
+  referee.reconsider(triangle_map(), 20)
+  expect referee.approves(second, 20) and not referee.approves(third, 20)
+}
+
+test "a site may let a newcomer in at the old price, once the newcomer has chosen at the new" {
+  var referee = triangle()
+  for link in [second, third] { referee.witness_rise(link, Rise { tick: 10, price: 9 }) }
+  referee.reconsider(triangle_map(), 0)
+  expect not referee.approves(second, 0)
+  referee.witness_choice(Link { ..second, price: 9 }, 0)
+  expect referee.approves(second, 0)
+}
