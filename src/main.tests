@@ -505,3 +505,197 @@ test "a repeated price is a change, and leaves the difference's heading alone" w
     expect printed.contains("\n\nagainst the price list's backbone, cost 3\n\ntotal cost 3\n")
   })
 }
+
+test "a spare link's rise costs no message, and its ends finish again" with scenarios {
+  expected = """
+    tick 1: merge over 1-2: two level 0 fragments become level 1 fragment 1-2
+    tick 2: join over 2-3: site 3's level 0 fragment joins level 1 fragment 1-2
+    tick 3: join over 3-4: site 4's level 0 fragment joins level 1 fragment 1-2
+    tick 100: link 1-3 goes from price 3 to 9
+
+    tree of sites 1 2 3 4, finished at tick 100
+      link 1-2, price 1
+      link 2-3, price 2
+      link 3-4, price 4
+      cost 7
+
+    against the price list's backbone, cost 7
+
+    total cost 7
+    messages 18, early questions 2, retries 0, packets lost 0, duplicated 0
+
+    """
+
+  expect_printed("1 2 1\n2 3 2\n1 3 3\n3 4 4", "100 price 1 3 9", expected)
+}
+
+test "several rises, and a repeated price, start no rebuild" with scenarios {
+  expected = """
+    tick 1: merge over 1-2: two level 0 fragments become level 1 fragment 1-2
+    tick 2: join over 2-3: site 3's level 0 fragment joins level 1 fragment 1-2
+    tick 3: join over 3-4: site 4's level 0 fragment joins level 1 fragment 1-2
+    tick 100: link 1-3 goes from price 4 to 9
+    tick 100: link 2-4 goes from price 5 to 6
+    tick 130: link 2-4 goes from price 6 to 6
+
+    tree of sites 1 2 3 4, finished at tick 130
+      link 1-2, price 1
+      link 2-3, price 2
+      link 3-4, price 3
+      cost 6
+
+    against the price list's backbone, cost 6
+
+    total cost 6
+    messages 22, early questions 3, retries 0, packets lost 0, duplicated 0
+
+    """
+
+  expect_printed(
+    "1 2 1\n2 3 2\n3 4 3\n1 3 4\n2 4 5",
+    "100 price 3 1 9\n100 price 2 4 6\n130 price 4 2 6",
+    expected,
+  )
+}
+
+test "a finished site that's down elsewhere doesn't hold up a rise" with scenarios {
+  expected = """
+    tick 1: merge over 1-2: two level 0 fragments become level 1 fragment 1-2
+    tick 2: join over 2-3: site 3's level 0 fragment joins level 1 fragment 1-2
+    tick 3: join over 3-4: site 4's level 0 fragment joins level 1 fragment 1-2
+    tick 50: site 2 crashes
+    tick 100: link 1-3 goes from price 3 to 9
+
+    tree of sites 1 2 3 4, finished at tick 100
+      link 1-2, price 1
+      link 2-3, price 2
+      link 3-4, price 4
+      cost 7
+
+    against the price list's backbone, cost 7
+
+    total cost 7
+    messages 18, early questions 2, retries 0, packets lost 0, duplicated 0
+
+    """
+
+  expect_printed("1 2 1\n2 3 2\n1 3 3\n3 4 4", "50 crash 2\n100 price 1 3 9", expected)
+}
+
+test "an end that's down learns of a rise when it recovers" with scenarios {
+  expected = """
+    tick 1: merge over 1-2: two level 0 fragments become level 1 fragment 1-2
+    tick 2: join over 2-3: site 3's level 0 fragment joins level 1 fragment 1-2
+    tick 3: join over 3-4: site 4's level 0 fragment joins level 1 fragment 1-2
+    tick 50: site 3 crashes
+    tick 100: link 1-3 goes from price 3 to 9
+    tick 150: site 3 recovers
+
+    tree of sites 1 2 3 4, finished at tick 150
+      link 1-2, price 1
+      link 2-3, price 2
+      link 3-4, price 4
+      cost 7
+
+    against the price list's backbone, cost 7
+
+    total cost 7
+    messages 18, early questions 2, retries 0, packets lost 0, duplicated 0
+
+    """
+
+  expect_printed(
+    "1 2 1\n2 3 2\n1 3 3\n3 4 4",
+    "50 crash 3\n100 price 1 3 9\n150 recover 3",
+    expected,
+  )
+}
+
+test "a part is unfinished until both ends have learned of a rise" with scenarios {
+  expected = """
+    tick 1: merge over 1-2: two level 0 fragments become level 1 fragment 1-2
+    tick 2: join over 2-3: site 3's level 0 fragment joins level 1 fragment 1-2
+    tick 3: join over 3-4: site 4's level 0 fragment joins level 1 fragment 1-2
+    tick 50: site 3 crashes
+    tick 100: link 1-3 goes from price 3 to 9
+
+    unfinished part of sites 1 2 3 4, with site 3 down
+      link 1-2, price 1
+      link 2-3, price 2
+      link 3-4, price 4
+      cost so far 7
+
+    unfinished, with a cost so far of 7
+    messages 18, early questions 2, retries 0, packets lost 0, duplicated 0
+
+    """
+
+  expect_printed(
+    "1 2 1\n2 3 2\n1 3 3\n3 4 4",
+    "50 crash 3\n100 price 1 3 9",
+    expected,
+    exit_code: 1,
+  )
+}
+
+test "a later rebuild uses the raised price" with scenarios {
+  expected = """
+    tick 1: merge over 1-2: two level 0 fragments become level 1 fragment 1-2
+    tick 2: join over 2-3: site 3's level 0 fragment joins level 1 fragment 1-2
+    tick 3: join over 3-4: site 4's level 0 fragment joins level 1 fragment 1-2
+    tick 100: link 1-3 goes from price 4 to 9
+    tick 200: link 2-3 is cut
+    tick 200: drop 2-3
+    tick 200: drop 1-2
+    tick 200: drop 3-4
+    tick 201: merge over 1-2: two level 0 fragments become level 1 fragment 1-2
+    tick 202: merge over 3-4: two level 0 fragments become level 1 fragment 3-4
+    tick 206: merge over 2-4: two level 1 fragments become level 2 fragment 2-4
+
+    tree of sites 1 2 3 4, finished at tick 213
+      link 1-2, price 1
+      link 3-4, price 3
+      link 2-4, price 5
+      cost 9
+
+    against the price list's backbone, cost 6
+      remove 2-3, price 2
+      add 2-4, price 5
+
+    total cost 9
+    messages 56, early questions 4, retries 0, packets lost 0, duplicated 0
+
+    """
+
+  expect_printed("1 2 1\n2 3 2\n3 4 3\n1 3 4\n2 4 5", "100 price 1 3 9\n200 cut 2 3", expected)
+}
+
+test "a fall from a raised price rebuilds" with scenarios {
+  expected = """
+    tick 1: merge over 1-2: two level 0 fragments become level 1 fragment 1-2
+    tick 2: join over 2-3: site 3's level 0 fragment joins level 1 fragment 1-2
+    tick 3: join over 3-4: site 4's level 0 fragment joins level 1 fragment 1-2
+    tick 100: link 1-3 goes from price 3 to 9
+    tick 200: link 1-3 goes from price 9 to 5
+    tick 200: drop 1-2
+    tick 200: drop 2-3
+    tick 200: drop 3-4
+    tick 202: merge over 1-2: two level 0 fragments become level 1 fragment 1-2
+    tick 203: join over 2-3: site 3's level 0 fragment joins level 1 fragment 1-2
+    tick 206: join over 3-4: site 4's level 0 fragment joins level 1 fragment 1-2
+
+    tree of sites 1 2 3 4, finished at tick 211
+      link 1-2, price 1
+      link 2-3, price 2
+      link 3-4, price 4
+      cost 7
+
+    against the price list's backbone, cost 7
+
+    total cost 7
+    messages 38, early questions 5, retries 0, packets lost 0, duplicated 0
+
+    """
+
+  expect_printed("1 2 1\n2 3 2\n1 3 3\n3 4 4", "100 price 1 3 9\n200 price 1 3 5", expected)
+}

@@ -1,15 +1,16 @@
 // Runs a station at each site of a network until nothing more can happen.
 import ./agenda { Time }
-import ./changes { Change }
+import ./changes { Change, Rise }
 import ./forest { forest_of, part_of }
 import ./forest_proofs { has_no_cycle, same_parts, spans_itself }
-import ./messages { Edge, Fragment, Stamped }
+import ./messages { Edge, Epoch, Fragment, Stamped }
 import ./method { Action }
 import ./network { Ends, Link, Network, Site, links_at }
 import ./node { Node }
 import ./referee { Progress, Referee }
 import ./script { Incident, Tick, changes_in, is_left_down, left_down }
 import ./station { Station }
+import ./switchboard { Switchboard }
 import ./transport { Conditions, News, Traffic, Transport }
 
 pub type Milestone =
@@ -44,13 +45,18 @@ pub fn Outcome.is_finished(self) -> Bool {
 }
 
 type World {
+  listed: Network,
   map: Network,
   stations: List<Station>,
   transport: Transport,
-  finished_at: List<Time?>,          // for each site, when it finished the build that it's in
-  pending: List<Change> = [],        // this tick's changes, which aren't in `map` yet
-  unheard: Map<Site, Tick> = Map(),  // the sites that have yet to learn of a change, and its tick
-  own_links: List<List<Link>> = [],  // what each site would learn, once `map` has changed
+  board: Switchboard = Switchboard(),
+  finished_at: List<Time?>,  // for each site, when it finished the build that it's in
+  pending: List<Change> = [],  // not in `map` yet: this tick's changes, and any rises before them
+  unheard: Map<Site, Tick> = Map(),  // the sites that have yet to start over, and in which build
+  unheard_rises: Map<Site, Tick> = Map(),  // those that have yet to learn of a rise, and its tick
+  rebuild_ends: List<Site> = [],  // the ends of this tick's changes, apart from rises
+  rise_ends: List<Site> = [],  // the ends of this tick's rises
+  own_links: List<List<Link>> = [],  // each site's links in `map`, once there has been a change
   standing: Set<Ends> = Set(),
   history: List<Entry> = [],
   early_questions: Int = 0,
@@ -62,7 +68,8 @@ type World {
   // Once a site has heard of any change, it and the transport agree on what each edge stands for.
   claim every site, station in @stations {
     station.node.state.site == site
-      and (@unheard.has(site) or station.node.state.links == links_at(@map.links, site))
+      and (@unheard.has(site)
+        or @board.fits(site, links_at(@map.links, site), station.node.state.links))
   }
 
 pub fn run(map: Network, incidents: [Incident], conditions: Conditions) -> Outcome {
@@ -119,6 +126,10 @@ pub fn run(map: Network, incidents: [Incident], conditions: Conditions) -> Outco
     world.follow(news, edit judge)
   }
 
+  if incidents.last() is some(last) and not world.pending.is_empty() {
+    world.update_map(last.tick, edit judge)
+  }
+
   // These come from the script, so a line that the run missed can't excuse a wrong tree or a stall.
   is_down = left_down(incidents, map.site_count())
   if world.map.links != changes.apply(map, changes_in(incidents)).links {
@@ -126,7 +137,8 @@ pub fn run(map: Network, incidents: [Incident], conditions: Conditions) -> Outco
   }
 
   epochs = world.stations.map(station => station.epoch)
-  changed_at = last_changes(incidents, judge.cheapest.parts)
+  due = List<Epoch>.filled_by(epochs.size, site => world.unheard.get(site) else epochs[site])
+  changed_at = last_changes(incidents, judge.cheapest.parts, due)
   is_outdated = List.filled_by(epochs.size, site => epochs[site] < changed_at[site])
   finished_at = world.finish_times(incidents, is_outdated)
   is_finished = finished_at.map(time => time is not none)
@@ -143,7 +155,7 @@ pub fn run(map: Network, incidents: [Incident], conditions: Conditions) -> Outco
   }
 }
 
-// A site hasn't really finished if its part has changed since its build began.
+// A site hasn't really finished if a later build has been called for in its part.
 fn World.finish_times(self, incidents: [Incident], is_outdated: [Bool]) -> List<Time?> {
   var times = copy @finished_at
   for site, is_behind in is_outdated {
@@ -163,8 +175,9 @@ table progress_of(is_finished: Bool, is_outdated: Bool) -> Progress {
   false | false => :building
 }
 
-// For each site, the tick of the last change to a link of any site in its part, or else 0.
-fn last_changes(incidents: [Incident], parts: [Site]) -> List<Tick> {
+// For each site, the tick of the last change to a link of any site in its part, or else 0. `due`
+// has the build that each site is in or has yet to start, and a rise that's later doesn't count.
+fn last_changes(incidents: [Incident], parts: [Site], due: [Epoch]) -> List<Tick> {
   claim result.size == parts.size
   claim if changes_in(incidents).is_empty() {
     every tick in result { tick == 0 }
@@ -173,7 +186,9 @@ fn last_changes(incidents: [Incident], parts: [Site]) -> List<Tick> {
   var latest = List<Tick>.filled(parts.size, 0)
   for incident in incidents {
     :change(change) = incident.what else continue
-    for site in change.ends() { latest[parts[site]] = incident.tick }
+    for site in change.ends() {
+      if incident.tick <= due[site] { latest[parts[site]] = incident.tick }
+    }
   }
 
   parts.map(part => latest[part])
@@ -205,10 +220,16 @@ fn links_by_site(map: Network) -> List<List<Link>> {
   own_links
 }
 
+// The network once the changes up to and including this tick have been made.
+fn network_at(listed: Network, incidents: [Incident], tick: Tick) -> Network {
+  changes.apply(listed, changes_in(incidents.filter(incident => incident.tick <= tick)))
+}
+
 // The changes at tick 0 come before any site starts, so they're made here and need no rebuild.
 fn World.new(listed: Network, incidents: [Incident], conditions: Conditions) -> World {
-  map = changes.apply(listed, changes_in(incidents.filter(incident => incident.tick == 0)))
+  map = network_at(listed, incidents, 0)
   World {
+    listed,
     stations: nodes_for(map).map(node => Station(node)),
     transport: Transport(map, incidents, conditions),
     finished_at: List.filled(map.site_count(), none),
@@ -225,13 +246,17 @@ fn World.follow(edit self, news: News, edit judge: Referee) {
     :crashed(site) => @record(:crash(site))
     :recovered(site) => {
       @record(:recovery(site))
+      if @unheard_rises.get(site) is some(tick) and tick < @transport.now() {
+        @unheard_rises.swap_remove(site)
+      }
+
       match @unheard.get(site) {
         none => @wake(site, edit judge)  // It may have been down from the start.
         some(tick) => if tick < @transport.now() { @tell(site, edit judge) }
       }
     }
     :changed(tick, change) => @note(tick, change, edit judge)
-    :settled(tick) => if not @pending.is_empty() { @settle(tick, edit judge) }
+    :settled(tick) => @settle(tick, edit judge)
     :delivered(site, edge, batch) => for stamped in batch {
       @deliver(site, edge, stamped, edit judge)
     }
@@ -244,6 +269,11 @@ fn World.note(edit self, tick: Tick, change: Change, edit judge: Referee) {
   for site in change.ends() { @finished_at[site] = none }
   if tick == 0 { return }
   @pending.push(change)
+  if change is :reprice(link, price) and price >= link.price and @is_spare(link, judge) {
+    return @raise(link, Rise { tick, price }, edit judge)
+  }
+
+  @rebuild_ends.extend(change.ends())
   for site in change.ends() { @unheard[site] = tick }
   for link in change.severed() {
     judge.witness_cut(link)
@@ -251,46 +281,93 @@ fn World.note(edit self, tick: Tick, change: Change, edit judge: Referee) {
   }
 }
 
+// This goes only by the choices that the link's own ends have announced.
+fn World.is_spare(self, link: Link, judge: Referee) -> Bool {
+  not judge.is_chosen_in(link, max(@stations[link.low].epoch, @stations[link.high].epoch))
+}
+
+// The price is left at both ends now, so that one that's down finds it before it next acts.
+fn World.raise(edit self, link: Link, rise: Rise, edit judge: Referee) {
+  if @own_links.is_empty() { @own_links = links_by_site(@map) }
+  judge.witness_rise(link, rise)
+  for site in [link.low, link.high] {
+    @stations[site].raise(link, rise)
+    @unheard_rises[site] = rise.tick
+    @rise_ends.push(site)
+  }
+}
+
 // All of a tick's changes are made together, so that they share one build.
 fn World.settle(edit self, tick: Tick, edit judge: Referee) {
+  proved require judge.knows(@map)
+  claim judge.knows(@map)
+
+  if not @rebuild_ends.is_empty() { @update_map(tick, edit judge) }
+  for site in replace(edit @rebuild_ends, []) {
+    if not @transport.is_down[site] { @tell(site, edit judge) }
+  }
+
+  for site in replace(edit @rise_ends, []) {
+    if @transport.is_down[site] { continue }
+    @unheard_rises.swap_remove(site)
+    @note_finish(site)
+  }
+}
+
+// This takes a pass over the whole network, so rises alone wait for the end of the run.
+fn World.update_map(edit self, tick: Tick, edit judge: Referee) {
   claim judge.knows(@map)
 
   batch = replace(edit @pending, [])
   map = changes.apply(@map, batch)
   own_links = links_by_site(map)
+  var board = Switchboard()
   for site, station in @stations {
-    if not @unheard.has(site) and station.node.state.links != own_links[site] {
-      panic("a change reached a site that isn't one of its ends")
+    if @unheard.has(site) { continue }
+    if station.rises.is_empty() and station.node.state.links == own_links[site] { continue }
+    if Set.of(station.latest_links()) != Set.of(own_links[site]) {
+      panic("a site's links or prices aren't the network's")
     }
+
+    board.fit(site, own_links[site], station.node.state.links)
   }
 
   judge.revise(map, tick)
   @transport.rewire(map, batch.flat_map(change => change.severed()))
   @map = map
   @own_links = own_links
-  for site in batch.flat_map(change => change.ends()) {
-    if not @transport.is_down[site] { @tell(site, edit judge) }
-  }
+  @board = board
 }
 
 // A site joins the build of its latest change, however late it hears, and doesn't begin another.
 fn World.tell(edit self, site: Site, edit judge: Referee) {
   tick = @unheard.swap_remove(site) else return
   actions = @stations[site].start_over(tick, @own_links[site])
+  @board.fit(site, @own_links[site], @stations[site].node.state.links)
   @give_up_links(site)
   @perform(site, actions, edit judge)
 }
 
 fn World.wake(edit self, site: Site, edit judge: Referee) {
+  has_rises = not @stations[site].rises.is_empty()
   actions = @stations[site].wake()
+  if has_rises {
+    @board.fit(site, @own_links[site], @stations[site].node.state.links)
+  }
+
   @perform(site, actions, edit judge)
 }
 
-fn World.deliver(edit self, site: Site, edge: Edge, stamped: Stamped, edit judge: Referee) {
+fn World.deliver(edit self, site: Site, arrival: Edge, stamped: Stamped, edit judge: Referee) {
+  edge = @board.inward(site, arrival)
   if @stations[site].is_early_question(edge, stamped) { @early_questions += 1 }
   epoch = @stations[site].epoch
   actions = @stations[site].respond(edge, stamped)
-  if @stations[site].epoch != epoch { @give_up_links(site) }
+  if @stations[site].epoch != epoch {
+    @board.fit(site, @own_links[site], @stations[site].node.state.links)
+    @give_up_links(site)
+  }
+
   @perform(site, actions, edit judge)
 }
 
@@ -301,10 +378,11 @@ fn World.perform(edit self, site: Site, actions: [Action], edit judge: Referee) 
   spec links = (old @stations)[site].node.state.links
   claim every action in actions {
     match action {
-      :send(way, said) => Transport.send(from: site, edge: way, message: Stamped {
-        epoch: (old @stations)[site].epoch,
-        message: said,
-      }) called
+      :send(way, said) => Transport.send(
+        from: site,
+        edge: (old @board).outward(site, way),
+        message: Stamped { epoch: (old @stations)[site].epoch, message: said },
+      ) called
       :choose(edge) => links.get(edge) is some(own) and Referee.witness_choice(link: own) called
       else => true
     }
@@ -317,19 +395,32 @@ fn World.perform(edit self, site: Site, actions: [Action], edit judge: Referee) 
   epoch = @stations[site].epoch
   for action in actions {
     match action {
-      :send(edge, message) => @transport.send(site, edge, Stamped { epoch, message })
-      :choose(edge) => judge.witness_choice(@stations[site].node.state.links[edge], epoch)
+      :send(edge, message) =>
+        @transport.send(site, @board.outward(site, edge), Stamped { epoch, message })
+      :choose(edge) => {
+        link = @stations[site].node.state.links[edge]
+        if not judge.approves(link, epoch) {
+          judge.reconsider(network_at(@listed, @transport.incidents, epoch), epoch)
+        }
+
+        judge.witness_choice(link, epoch)
+      }
       :merge(edge, level) => {
         link = @stations[site].node.state.links[edge]
         @stand(link, :merge(link, level))
       }
       :absorb(edge, level, host) => {
-        link = @stations[site].node.state.links[edge]
+        link = @stations[site].latest(@stations[site].node.state.links[edge])
         @stand(link, :join(link, link.other_end(site), level, host))
       }
     }
   }
 
+  @note_finish(site)
+}
+
+fn World.note_finish(edit self, site: Site) {
+  if @unheard_rises.has(site) { return }
   if @stations[site].node.is_finished() and @finished_at[site] is none {
     @finished_at[site] = @transport.now()
   }

@@ -130,7 +130,9 @@ fn Station.receive(edit self, edge: Edge, stamped: Stamped) -> List<Action> {
     result.is_empty() and identical(self, old self)
   } else {
     last Node.receive(_, letter) returned done
-      and letter == Letter { edge, message: stamped.message }
+      and letter.message == stamped.message
+      and (letter.edge == edge or stamped.epoch > old @epoch)
+      and @node.state.links.get(letter.edge)?.ends() == (old @node).state.links.get(edge)?.ends()
       and done.size <= result.size
       and result[result.size - done.size..] == done
   }
@@ -140,8 +142,13 @@ fn Station.receive(edit self, edge: Edge, stamped: Stamped) -> List<Action> {
   if stamped.epoch < @epoch { return [] }
   letter = Letter { edge, message: stamped.message }
   if stamped.epoch == @epoch { return @node.receive(letter) }
+
+  // Starting over with raised prices may move the link to another edge.
+  ends = @node.state.links[edge].ends()
   waking = @start_over(stamped.epoch, @latest_links())
-  waking + @node.receive(letter)
+  moved =
+    @node.state.links.find_where(link => link.ends() == ends) else panic("a site keeps its links")
+  waking + @node.receive(Letter { ..letter, edge: moved })
 }
 
 // A site that has to start over first is then at level 0, which is below any asker's.

@@ -102,3 +102,10 @@ test "a site connects over a link whose price was only repeated" {
   var station = overtaken_station(5)
   expect station.hear(0, 0, :report(none)) == [:choose(1), :send(1, :connect(1))]
 }
+
+test "the message that makes a site start over keeps its link, though a rise has moved it" {
+  var station = Station(Node(1, [to_0, to_2]))
+  station.raise(to_0, Rise { tick: 3, price: 6 })
+  offer = Message.initiate(Fragment { level: 1, core: to_2 }, true)
+  expect station.hear(1, 7, :connect(0)).last() == Action.send(0, offer)
+}
