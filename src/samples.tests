@@ -48,10 +48,17 @@ pub data Story {
   retired: Set<Site> = Set(),
 }
 
-// Lines of all six kinds. They may share a tick, come during a build, or wait for it to end.
+// Lines of all six kinds. They may share a tick, come during a build, or wait for it to end. Half
+// of the scripts also have a stream of prices that go up or stay the same.
 pub fn random_script(edit rng: random.Rng, map: Network) -> Story {
   var story = Story { links: map.links }, tick = 0
+  has_rises = rng.below(2) == 0
   for _ in 0..rng.below(24) {
+    while has_rises and rng.below(3) > 0 {
+      tick += rng.below(4)
+      story.add_rise(edit rng, tick)
+    }
+
     tick += rng.below([1, 2, 8, 60, 600][rng.below(5)])
     site = rng.below(map.site_count())
     if rng.below(3) == 0 {
@@ -84,6 +91,14 @@ fn Story.crash_or_recover(edit self, tick: Int, site: Site) {
     @down.swap_remove(site)
     @write(tick, "recover {site}", :recover(site))
   }
+}
+
+fn Story.add_rise(edit self, edit rng: random.Rng, tick: Int) {
+  if @links.is_empty() { return }
+  was = @links.remove(rng.below(@links.size))
+  price = was.price + rng.below([3, 1000][rng.below(2)])
+  @write(tick, "price {was.low} {was.high} {price}", :change(:reprice(was, price)))
+  @links.push(Link { ..was, price })
 }
 
 // Adds nothing if it picks a site that has retired.

@@ -191,17 +191,17 @@ test "whenever changes come, each part with no site down finishes with the model
 // Read from the sites themselves: the links that one end holds, unless the other end has moved on
 // to a later build, or the link was cut after that build began.
 fn World.held_links(self, cut_at: Map<Ends, Tick>) -> List<Link> {
-  var held = Set<Link>()
+  var held = Map<Ends, Link>()  // The two ends may have it at different prices.
   for site, station in @stations {
     for edge, link in station.node.state.links {
       given_up_at = max(@stations[link.other_end(site)].epoch, cut_at.get(link.ends()) else 0)
       if station.node.state.marks[edge] == :chosen and given_up_at <= station.epoch {
-        held.add(link)
+        held[link.ends()] = link
       }
     }
   }
 
-  held.keys()
+  held.values()
 }
 
 test "chosen links never form a cycle, even while sites are in different builds" (seed: Int) {
@@ -227,23 +227,52 @@ test "chosen links never form a cycle, even while sites are in different builds"
     == Set.of(world.held_links(cut_at).map(link => link.ends()))
 }
 
-test "a site counts as finished only since the last change in its part" (seed: Int) {
+// For each of the script's changes, whether it raises or repeats the price of a link that no site
+// holds at its turn.
+fn find_rises(map: Network, incidents: [Incident], conditions: Conditions) -> List<Bool> {
+  var world = World(map, incidents, conditions)
+  var judge = Referee(world.map)
+  var cut_at = Map<Ends, Tick>(), is_rise = List<Bool>()
+  while world.transport.next_news() is some(news) {
+    if news is :changed(tick, change) {
+      for link in change.severed() { cut_at[link.ends()] = tick }
+      held = world.held_links(cut_at).map(link => link.ends())
+      is_rise.push(
+        change is :reprice(link, price) and price >= link.price and not held.has(link.ends())
+      )
+    }
+
+    world.follow(news, edit judge)
+  }
+
+  is_rise
+}
+
+test "a site counts as finished only since its part's last change, or a rise of its own" (
+  seed: Int,
+) {
   var rng = random.new(seed)
   map = random_network(edit rng, 5)
   story = random_script(edit rng, map)
-  outcome = run(map, story.incidents, Conditions { ..rough, max_delay: 2, seed })
-  for incident in story.incidents {
+  conditions = Conditions { ..rough, max_delay: 2, seed }
+  outcome = run(map, story.incidents, conditions)
+  is_rise = find_rises(map, story.incidents, conditions)
+  for at, incident in story.incidents.filter(line => line.what is :change(_)) {
     links: List<Link> = match incident.what {
       :change(:add(link) | :reprice(link, _) | :cut(link)) => [link]
       :change(:retire(_, own)) => own
       :crash(_) | :recover(_) => []
     }
 
-    touched = links.flat_map(link => [outcome.parts[link.low], outcome.parts[link.high]])
+    ends = links.flat_map(link => [link.low, link.high])
     for site, part in outcome.parts {
-      if touched.has(part) and outcome.finished_at[site] is some(time) {
-        expect time >= incident.tick
+      is_touched = if is_rise[at] {
+        ends.has(site)
+      } else {
+        ends.any(end => outcome.parts[end] == part)
       }
+
+      if is_touched and outcome.finished_at[site] is some(time) { expect time >= incident.tick }
     }
   }
 }
