@@ -53,7 +53,15 @@ def write_changes(file, links, sites, ticks):
     return [(price, *ends) for ends, price in prices.items() if retired.isdisjoint(ends)]
 
 
-def check(name, links, change_ticks=()):
+def write_rises(file, links, rising, first_tick):
+    """Raises each of the rising links at a tick of its own, and returns all the links."""
+    raised = {link: (link[0] + random.randrange(50), *link[1:]) for link in rising}
+    for tick, (price, low, high) in enumerate(raised.values(), first_tick):
+        file.write(f"{tick} price {low} {high} {price}\n")
+    return [raised.get(link, link) for link in links]
+
+
+def check(name, links, change_ticks=(), rising=(), first_rise=0):
     with open("prices", "w") as file:
         file.writelines(f"{low} {high} {price}\n" for price, low, high in links)
     sites = sorted({site for link in links for site in link[1:]})
@@ -62,12 +70,14 @@ def check(name, links, change_ticks=()):
             tick = random.randrange(2000)
             file.write(f"{tick} crash {site}\n{tick + random.randrange(500)} recover {site}\n")
         links = write_changes(file, links, sites, change_ticks)
+        links = write_rises(file, links, rising, first_rise)
     command = [os.environ["PROGRAM"], "prices", "script"]
     output = subprocess.run(command, stdout=subprocess.PIPE, text=True, check=True).stdout
     printed = re.findall(r"^  link (\d+)-(\d+), price (\d+)$", output, re.M)
     expected = prim(links)
     assert sorted((int(price), int(low), int(high)) for low, high, price in printed) == expected, name
     assert f"\ntotal cost {sum(link[0] for link in expected)}\n" in output, name
+    return output
 
 
 def scattered(site_count, link_count):
@@ -83,3 +93,8 @@ check("one hub", [(site % 7, 0, site) for site in range(1, 50_000)])
 check("one long chain of joins", [(site, site, site + 1) for site in range(50_000)])
 check("twenty spread-out changes", scattered(10_000, 50_000), range(10**6, 21 * 10**6, 10**6))
 check("many changes at one tick", scattered(10_000, 50_000), [3000] * 30_000)
+
+network = scattered(10_000, 50_000)
+check("rises during a build", network, rising=random.sample(network, 300), first_rise=1)
+spare = sorted(set(network) - set(prim(network)))
+assert "drop" not in check("every spare link rises", network, rising=spare, first_rise=10**6)
