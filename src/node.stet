@@ -9,6 +9,11 @@ pub type Node { pub readonly state: State, pub readonly waiting: List<Letter> = 
   claim every method { @state.site == (old @state).site }
   claim every method except [raise] { @state.links == (old @state).links }
 
+  // A site that's still asleep has nothing to forget.
+  claim if @state.stage.phase == :asleep {
+    @state.stage.fragment.level == 0 and every mark in @state.marks { mark == :untested }
+  }
+
   // The state is never swapped for one that has forgotten a level or a choice.
   claim every method {
     @state.stage.fragment.level >= (old @state).stage.fragment.level

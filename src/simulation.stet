@@ -265,6 +265,17 @@ fn World.follow(edit self, news: News, edit judge: Referee) {
 
 // A change goes in the history at once, but its ends are told only when the tick is settled.
 fn World.note(edit self, tick: Tick, change: Change, edit judge: Referee) {
+  // A spare link's rise gets its line in the history, and calls on no site to start over.
+  claim if change is :reprice(link, price)
+      and link.high < old @stations.size
+      and price >= link.price
+      and (old self).is_spare(link, old judge) {
+    @history.size == old @history.size + 1
+      and @transport.traffic == (old @transport).traffic
+      and @unheard == old @unheard
+      and @rebuild_ends == old @rebuild_ends
+  }
+
   @record(:change(change))
   for site in change.ends() { @finished_at[site] = none }
   if tick == 0 { return }
@@ -302,6 +313,11 @@ fn World.settle(edit self, tick: Tick, edit judge: Referee) {
   proved require judge.knows(@map)
   claim judge.knows(@map)
 
+  // Rises alone cost no message and no drop.
+  claim if (old @rebuild_ends).is_empty() {
+    @history == old @history and @transport.traffic == (old @transport).traffic
+  }
+
   if not @rebuild_ends.is_empty() { @update_map(tick, edit judge) }
   for site in replace(edit @rebuild_ends, []) {
     if not @transport.is_down[site] { @tell(site, edit judge) }
@@ -323,6 +339,14 @@ fn World.update_map(edit self, tick: Tick, edit judge: Referee) {
   own_links = links_by_site(map)
   var board = Switchboard()
   for site, station in @stations {
+    invariant every other, its in @stations {
+      if other < site {
+        @unheard.has(other) or board.fits(other, own_links[other], its.node.state.links)
+      } else {
+        board.is_direct(other)
+      }
+    }
+
     if @unheard.has(site) { continue }
     if station.rises.is_empty() and station.node.state.links == own_links[site] { continue }
     if Set.of(station.latest_links()) != Set.of(own_links[site]) {

@@ -79,6 +79,16 @@ pub fn Station.start_over(edit self, epoch: Epoch, take links: List<Link>) -> Li
 
   claim @epoch == epoch and last Node.wake returned done and done == result
   claim if in_order(old links) and (old @rises).is_empty() { @node.state.links == old links }
+  claim @rises.is_empty()
+  claim every link in old links {
+    @node.state.links.has(
+      if (old @rises).get(link.ends()) is some(rise) and rise.tick > epoch {
+        Link { ..link, price: rise.price }
+      } else {
+        link
+      }
+    )
+  }
 
   for edit link in links {
     if @rises.get(link.ends()) is some(rise) and rise.tick > epoch { link.price = rise.price }
@@ -138,6 +148,11 @@ fn Station.receive(edit self, edge: Edge, stamped: Stamped) -> List<Action> {
   }
 
   claim every Station.start_over returned done { done.is_prefix_of(result) }
+
+  // A later build gets the raised prices, however long ago it was called for.
+  claim if stamped.epoch > old @epoch {
+    every link in (old @node).state.links { @node.state.links.has((old self).latest(link)) }
+  }
 
   if stamped.epoch < @epoch { return [] }
   letter = Letter { edge, message: stamped.message }

@@ -27,6 +27,8 @@ pub spec fn Switchboard.fits(self, site: Site, wired: [Link], held: [Link]) -> B
   leads_to(patch.inward, wired, held) and leads_to(patch.outward, held, wired)
 }
 
+pub spec fn Switchboard.is_direct(self, site: Site) -> Bool { not @patches.has(site) }
+
 spec fn leads_to(edges: [Edge], from: [Link], to: [Link]) -> Bool {
   edges.size == from.size and every edge, link in from {
     edges[edge] < to.size and to[edges[edge]].ends() == link.ends()
