@@ -11,7 +11,7 @@
 4. A site acts only on its own links, the clock and what its neighbors tell it.
 5. A question that comes too early waits, and is answered once the site has caught up, unless a change makes the site start over first.
 6. A neighbor's messages are received once each and in order, whatever is lost, repeated, delayed or crashed. Nothing that was sent on a link before its cut arrives afterwards, even if it's added again.
-7. Every part with no site left down finishes. A part is shown as finished only if all its sites have finished since the last change to any of their links.
+7. Every part with no site left down finishes. A part is shown as finished only if all its sites have finished since the last change to any of their links, though after a spare link's rise only its ends have to.
 8. Only a change can make a site's level fall, or make it give up a link that it has chosen.
 9. Raising a finished backbone's spare links, however many and by however much, costs no message and no drop. A link is spare if neither end has chosen it.
 10. Every later rebuild uses the raised prices.

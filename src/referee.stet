@@ -1,5 +1,5 @@
 // Watches a run with the whole map in hand, and stops the program if a site ever makes a wrong
-// choice. Nothing that it knows reaches a site.
+// choice. Nothing that it works out from the map reaches a site.
 import ./changes { Rise }
 import ./forest { Forest, forest_of, part_of }
 import ./forest_proofs { has_no_cycle, never_has_a_cycle }

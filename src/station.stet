@@ -1,7 +1,8 @@
 // A site that takes part in one build after another. Each build is a separate run of the method, on
-// the network as it was at the build's epoch. The ends of the changed links start it, and the rest
-// start over as its messages reach them. The method sends a message over every link, and lets any
-// sites wake first, so a rebuild reaches the whole part with no message of its own.
+// the network as it was at the build's epoch, but for spare links' rises since. The ends of the
+// changed links start it, and the rest start over as its messages reach them. The method sends a
+// message over every link, and lets any sites wake first, so a rebuild reaches the whole part with
+// no message of its own.
 import ./changes { Rise }
 import ./messages { Edge, Epoch, Letter, Stamped }
 import ./method { Action, keeps_marks }
