@@ -26,6 +26,8 @@ pub type Station {
     }
   }
 
+  claim every method except [start_over] { @node.state.links.size == (old @node).state.links.size }
+
   // Without a rise, a site's links stay just as they were given.
   claim every method except [start_over, raise] {
     if (old @rises).is_empty() {
@@ -60,6 +62,14 @@ pub fn Station.latest_links(self) -> List<Link> { @node.state.links.map(link => 
 // Waking a site that's awake does nothing.
 pub fn Station.wake(edit self) -> List<Action> {
   claim @epoch == old @epoch and last Node.wake returned done and done == result
+
+  // A site that was asleep keeps all of its links, at their latest prices.
+  spec was = (old @node).state
+  claim if was.stage.phase == :asleep {
+    every link in was.links { @node.state.links.has((old self).latest(link)) }
+  } else {
+    @node.state.links == was.links
+  }
 
   if @node.state.stage.phase == :asleep and not @rises.is_empty() {
     if not @node.waiting.is_empty() { panic("a site heard a message before it started") }
@@ -153,6 +163,8 @@ fn Station.receive(edit self, edge: Edge, stamped: Stamped) -> List<Action> {
   // A later build gets the raised prices, however long ago it was called for.
   claim if stamped.epoch > old @epoch {
     every link in (old @node).state.links { @node.state.links.has((old self).latest(link)) }
+  } else {
+    @node.state.links == (old @node).state.links
   }
 
   if stamped.epoch < @epoch { return [] }
