@@ -699,3 +699,134 @@ test "a fall from a raised price rebuilds" with scenarios {
 
   expect_printed("1 2 1\n2 3 2\n1 3 3\n3 4 4", "100 price 1 3 9\n200 price 1 3 5", expected)
 }
+
+test "repeating a chosen link's price leaves the tree standing, with a site down" with scenarios {
+  expected = """
+    tick 1: merge over 1-2: two level 0 fragments become level 1 fragment 1-2
+    tick 2: join over 2-3: site 3's level 0 fragment joins level 1 fragment 1-2
+    tick 3: join over 3-4: site 4's level 0 fragment joins level 1 fragment 1-2
+    tick 50: site 4 crashes
+    tick 100: link 1-2 goes from price 1 to 1
+
+    tree of sites 1 2 3 4, finished at tick 100
+      link 1-2, price 1
+      link 2-3, price 2
+      link 3-4, price 4
+      cost 7
+
+    against the price list's backbone, cost 7
+
+    total cost 7
+    messages 18, early questions 2, retries 0, packets lost 0, duplicated 0
+
+    """
+
+  expect_printed("1 2 1\n2 3 2\n1 3 3\n3 4 4", "50 crash 4\n100 price 1 2 1", expected)
+}
+
+test "an end that's down learns of a chosen link's repeat when it recovers" with scenarios {
+  expected = """
+    tick 1: merge over 1-2: two level 0 fragments become level 1 fragment 1-2
+    tick 2: join over 2-3: site 3's level 0 fragment joins level 1 fragment 1-2
+    tick 3: join over 3-4: site 4's level 0 fragment joins level 1 fragment 1-2
+    tick 50: site 4 crashes
+    tick 100: link 1-2 goes from price 1 to 1
+    tick 100: link 2-3 goes from price 2 to 2
+    tick 100: link 1-3 goes from price 3 to 9
+    tick 100: link 3-4 goes from price 4 to 4
+    tick 150: site 4 recovers
+
+    tree of sites 1 2 3 4, finished at tick 150
+      link 1-2, price 1
+      link 2-3, price 2
+      link 3-4, price 4
+      cost 7
+
+    against the price list's backbone, cost 7
+
+    total cost 7
+    messages 18, early questions 2, retries 0, packets lost 0, duplicated 0
+
+    """
+
+  expect_printed(
+    "1 2 1\n2 3 2\n1 3 3\n3 4 4",
+    "50 crash 4\n100 price 2 1 1\n100 price 2 3 2\n100 price 1 3 9\n100 price 3 4 4\n150 recover 4",
+    expected,
+  )
+}
+
+test "a part is unfinished until both ends have learned of a chosen link's repeat" with scenarios {
+  expected = """
+    tick 1: merge over 1-2: two level 0 fragments become level 1 fragment 1-2
+    tick 2: join over 2-3: site 3's level 0 fragment joins level 1 fragment 1-2
+    tick 3: join over 3-4: site 4's level 0 fragment joins level 1 fragment 1-2
+    tick 50: site 4 crashes
+    tick 100: link 3-4 goes from price 4 to 4
+
+    unfinished part of sites 1 2 3 4, with site 4 down
+      link 1-2, price 1
+      link 2-3, price 2
+      link 3-4, price 4
+      cost so far 7
+
+    unfinished, with a cost so far of 7
+    messages 18, early questions 2, retries 0, packets lost 0, duplicated 0
+
+    """
+
+  expect_printed(
+    "1 2 1\n2 3 2\n1 3 3\n3 4 4",
+    "50 crash 4\n100 price 3 4 4",
+    expected,
+    exit_code: 1,
+  )
+}
+
+test "repeating a chosen link's price doesn't disturb a build" with scenarios {
+  expected = """
+    tick 1: merge over 1-2: two level 0 fragments become level 1 fragment 1-2
+    tick 2: link 1-2 goes from price 1 to 1
+    tick 2: join over 2-3: site 3's level 0 fragment joins level 1 fragment 1-2
+    tick 3: join over 3-4: site 4's level 0 fragment joins level 1 fragment 1-2
+
+    tree of sites 1 2 3 4, finished at tick 8
+      link 1-2, price 1
+      link 2-3, price 2
+      link 3-4, price 4
+      cost 7
+
+    against the price list's backbone, cost 7
+
+    total cost 7
+    messages 18, early questions 2, retries 0, packets lost 0, duplicated 0
+
+    """
+
+  expect_printed("1 2 1\n2 3 2\n1 3 3\n3 4 4", "2 price 1 2 1", expected)
+}
+
+test "a repeat is judged against the price just before it" with scenarios {
+  expected = """
+    tick 1: merge over 1-2: two level 0 fragments become level 1 fragment 1-2
+    tick 20: link 1-2 goes from price 5 to 9
+    tick 20: drop 1-2
+    tick 21: merge over 1-2: two level 0 fragments become level 1 fragment 1-2
+    tick 40: link 1-2 goes from price 9 to 9
+    tick 60: link 1-2 goes from price 9 to 5
+    tick 60: drop 1-2
+    tick 61: merge over 1-2: two level 0 fragments become level 1 fragment 1-2
+
+    tree of sites 1 2, finished at tick 63
+      link 1-2, price 5
+      cost 5
+
+    against the price list's backbone, cost 5
+
+    total cost 5
+    messages 18, early questions 0, retries 0, packets lost 0, duplicated 0
+
+    """
+
+  expect_printed("1 2 5", "20 price 1 2 9\n40 price 1 2 9\n60 price 1 2 5", expected)
+}
