@@ -232,6 +232,28 @@ test "raising links outside the backbone costs nothing, during its build or afte
   }
 }
 
+// Repeats the price of each link, within 200 ticks of `start`.
+fn rate_sheet(edit rng: random.Rng, links: [Link], start: Int) -> Text {
+  links.map(link => "{start + rng.below(200)} price {link.low} {link.high} {link.price}\n").join("")
+}
+
+test "a rate sheet that changes no price costs nothing, during a build or after" (seed: Int) {
+  var rng = random.new(seed)
+  map = random_network(edit rng, 12)
+  conditions = random_conditions(edit rng)
+  story = random_script(edit rng, map)
+  outage = "{rng.below(100)} crash 0\n{100 + rng.below(200)} recover 0\n"
+  for (lines, sheet) in [
+    (outage, rate_sheet(edit rng, map.links, 1)),
+    (story.text, rate_sheet(edit rng, story.links, 1_000_000)),
+  ] {
+    usual = simulation.run(map, script.parse(lines, map), conditions)
+    repeated = simulation.run(map, script.parse(sheet + lines, map), conditions)
+    expect repeated.links == usual.links and repeated.traffic == usual.traffic
+    expect building_work(repeated) == building_work(usual)
+  }
+}
+
 test "a later rebuild goes as if the raised prices had been listed" (seed: Int) {
   var rng = random.new(seed)
   map = random_network(edit rng, 12)

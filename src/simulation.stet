@@ -265,11 +265,11 @@ fn World.follow(edit self, news: News, edit judge: Referee) {
 
 // A change goes in the history at once, but its ends are told only when the tick is settled.
 fn World.note(edit self, tick: Tick, change: Change, edit judge: Referee) {
-  // A spare link's rise gets its line in the history, and calls on no site to start over.
+  // Any link's repeat, or a spare link's rise, gets its line in the history, and calls on no site
+  // to start over.
   claim if change is :reprice(link, price)
       and link.high < old @stations.size
-      and price >= link.price
-      and (old self).is_spare(link, old judge) {
+      and (price == link.price or (price > link.price and (old self).is_spare(link, old judge))) {
     @history.size == old @history.size + 1
       and @transport.traffic == (old @transport).traffic
       and @unheard == old @unheard
