@@ -1,8 +1,7 @@
 # Notes
 
 ## Open questions about the spec
-- **May a rise start a rebuild if a build is about to choose that link at its old price?** During a build, a link that's spare may only be waiting its turn. The ticket says that no rebuild or message comes of raising it, but then the tree could be too dear, against rule 1, and no site can tell by itself (rule 4). Here the build goes on, and an end starts a rebuild only when it's about to ask to connect over that link, on the strength of the old price. The rebuild may choose the same links.
-- **Is a link spare once one end has given it up, while the other is still in the older build?** Here it is, since a link that either end has given up isn't chosen.
+None.
 
 ## Rules that must always hold
 1. Whenever changes come, a tree that's shown as finished is exactly the final network's cheapest for that part. Equal prices are settled by the lower endpoint number, and then by the higher.
@@ -11,9 +10,9 @@
 4. A site acts only on its own links, the clock and what its neighbors tell it.
 5. A question that comes too early waits, and is answered once the site has caught up, unless a change makes the site start over first.
 6. A neighbor's messages are received once each and in order, whatever is lost, repeated, delayed or crashed. Nothing that was sent on a link before its cut arrives afterwards, even if it's added again.
-7. Every part with no site left down finishes. A part is shown as finished only if all its sites have finished since the last change to any of their links, though after a spare link's rise only its ends have to.
+7. Every part with no site left down finishes. A part is shown as finished only if all its sites have finished since the last change to any of their links, though after a rise only its ends have to.
 8. Only a change can make a site's level fall, or make it give up a link that it has chosen.
-9. Raising a finished backbone's spare links, however many and by however much, costs no message and no drop. A link is spare if neither end has chosen it.
+9. Raising a finished backbone's spare links, however many and by however much, or repeating any of its prices, costs no message and no drop. A link is spare if neither end has chosen it, or either has given it up.
 10. Every later rebuild uses the raised prices.
 
 ## Other rules
@@ -26,7 +25,7 @@
 - A site that's left down can hold up its part, until it's retired or cut off.
 - Packets that a site sent before it crashed still arrive. Those on a link that's cut count as lost.
 - Changes at tick 0 are made before any site starts. At a later tick, the changed links' ends learn of them after that tick's last line, or when they recover, and are told the tick too. They then start over once, unless all that they learn of is rises.
-- A rise is a `price` line that raises or repeats a spare link's price. The price, and whether the link is spare, are judged just before that line. If even one end has chosen the link, both start over.
+- A rise is a `price` line that raises a spare link's price, or repeats any link's. The price, and whether the link is spare, are judged just before that line. If even one end has chosen the link, any other price makes both start over.
 - An end that had finished finishes again as it learns of a rise, and its part is unfinished until both ends have learned. No other site hears of it.
 - A site that wakes or starts over uses its latest prices, even if the build was called for before they rose. One that's in a build already takes up a raised price only for a link that's untested and keeps its place among its own. So raising a link that the build wouldn't have chosen changes none of its traffic.
 - Any other site starts over when a message of the newer build first reaches it, and ignores those of older builds. So any change but a rise rebuilds its whole part, and the history drops even the links that are then chosen again.

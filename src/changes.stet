@@ -9,7 +9,7 @@ pub type Change =
   | cut(Link)
   | retire(Site, links: List<Link>)  // all of the site's links, in order of their ends
 
-// A spare link's new price, which is no lower than its last. It calls for no rebuild, since a link
+// A spare link's higher price, or any link's repeated one. It calls for no rebuild, since a link
 // that was rightly chosen stays right when others get dearer.
 pub data Rise { tick: Epoch, price: Price }
 

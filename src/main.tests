@@ -500,8 +500,8 @@ test "a repeated price is a change, and leaves the difference's heading alone" w
   with_prices("1 2 3", () => {
     write_file("script", "50 price 1 2 3")
     printed = run_command("prices script {perfect}").stdout
-    expect printed.contains("tick 50: link 1-2 goes from price 3 to 3\ntick 50: drop 1-2\n")
-    expect printed.contains("\ntree of sites 1 2, finished at tick 53\n")
+    expect printed.contains("tick 50: link 1-2 goes from price 3 to 3\n\n")
+    expect printed.contains("\ntree of sites 1 2, finished at tick 50\n")
     expect printed.contains("\n\nagainst the price list's backbone, cost 3\n\ntotal cost 3\n")
   })
 }

@@ -157,14 +157,21 @@ test "changes that share a tick share one build, even if their ends recover apar
     lines.add("999 crash {site}\n{2000 + 500 * site} recover {site}\n")
   }
 
+  backbone = model_forest(map.site_count(), map.links)
+  var rebuilders = List<Int>()
   for link in map.links {
-    lines.add("1000 price {link.low} {link.high} {rng.below(9)}\n")
+    price = rng.below(9)
+    lines.add("1000 price {link.low} {link.high} {price}\n")
+    if price < link.price or (price > link.price and backbone.has(link)) {
+      rebuilders.push(link.low)
+    }
   }
 
   outcome = simulation.run(map, script.parse(lines, map), perfect)
+  rebuilt = rebuilders.map(site => outcome.parts[site])
   later = outcome.history.filter(entry => entry.time >= 1000)
   expect later.count(entry => entry.milestone is :merge(_, _) | :join(_, _, _, _))
-    == outcome.links.size
+    == outcome.links.count(link => rebuilt.has(outcome.parts[link.low]))
 }
 
 test "a rebuild sends no messages but the method's" {
@@ -301,7 +308,7 @@ test "a site that was down from the start joins by its raised prices, with no re
 }
 
 test "a link that just one end has chosen isn't spare" {
-  text = printed(kite(), "0 crash 3\n100 price 3 4 4\n150 recover 3", perfect)
+  text = printed(kite(), "0 crash 3\n100 price 3 4 5\n150 recover 3", perfect)
   expect text.contains("drop 1-2")
 }
 

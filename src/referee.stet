@@ -93,7 +93,9 @@ fn covers(past: Map<Link, List<Term>>, link: Link, epoch: Epoch) -> Bool {
   past.get(link) is some(terms) and terms.any(term => term.from <= epoch < term.until)
 }
 
+// A repeat is left out, since it gives `approves` no reason to let a choice off.
 pub fn Referee.witness_rise(edit self, link: Link, rise: Rise) {
+  if rise.price == link.price { return }
   @rises.get_or_insert(link.ends(), []).push(rise)
 }
 

@@ -106,3 +106,11 @@ test "a site may let a newcomer in at the old price, once the newcomer has chose
   referee.witness_choice(Link { ..second, price: 9 }, 0)
   expect referee.approves(second, 0)
 }
+
+test "repeating a link that a later build has chosen doesn't let it into an earlier one" {
+  var referee = triangle()
+  referee.revise(repriced(), 10)
+  referee.witness_choice(third, 10)
+  referee.witness_rise(third, Rise { tick: 20, price: 5 })
+  expect not referee.approves(third, 0)
+}

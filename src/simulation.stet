@@ -5,7 +5,7 @@ import ./forest { forest_of, part_of }
 import ./forest_proofs { has_no_cycle, same_parts, spans_itself }
 import ./messages { Edge, Epoch, Fragment, Stamped }
 import ./method { Action }
-import ./network { Ends, Link, Network, Site, links_at }
+import ./network { Ends, Link, Network, Price, Site, links_at }
 import ./node { Node }
 import ./referee { Progress, Referee }
 import ./script { Incident, Tick, changes_in, is_left_down, left_down }
@@ -280,7 +280,7 @@ fn World.note(edit self, tick: Tick, change: Change, edit judge: Referee) {
   for site in change.ends() { @finished_at[site] = none }
   if tick == 0 { return }
   @pending.push(change)
-  if change is :reprice(link, price) and price >= link.price and @is_spare(link, judge) {
+  if change is :reprice(link, price) and @is_rise(link, price, judge) {
     return @raise(link, Rise { tick, price }, edit judge)
   }
 
@@ -290,6 +290,10 @@ fn World.note(edit self, tick: Tick, change: Change, edit judge: Referee) {
     judge.witness_cut(link)
     @drop_link(link)
   }
+}
+
+fn World.is_rise(self, link: Link, price: Price, judge: Referee) -> Bool {
+  price == link.price or (price > link.price and @is_spare(link, judge))
 }
 
 // This goes only by the choices that the link's own ends have announced.

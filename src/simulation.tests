@@ -227,8 +227,8 @@ test "chosen links never form a cycle, even while sites are in different builds"
     == Set.of(world.held_links(cut_at).map(link => link.ends()))
 }
 
-// For each of the script's changes, whether it raises or repeats the price of a link that no site
-// holds at its turn.
+// For each of the script's changes, whether it repeats a link's price, or raises that of one that
+// no site holds at its turn.
 fn find_rises(map: Network, incidents: [Incident], conditions: Conditions) -> List<Bool> {
   var world = World(map, incidents, conditions)
   var judge = Referee(world.map)
@@ -238,7 +238,8 @@ fn find_rises(map: Network, incidents: [Incident], conditions: Conditions) -> Li
       for link in change.severed() { cut_at[link.ends()] = tick }
       held = world.held_links(cut_at).map(link => link.ends())
       is_rise.push(
-        change is :reprice(link, price) and price >= link.price and not held.has(link.ends())
+        change is :reprice(link, price)
+          and (price == link.price or (price > link.price and not held.has(link.ends())))
       )
     }
 
