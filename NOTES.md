@@ -1,11 +1,11 @@
 # Notes
 
 ## Open questions about the spec
-None.
+- **Does a link that has been given up still count toward a cycle in the build that chose it?** Here it doesn't, since it's spare and no longer chosen. Counting it would stop runs that are right today. With prices `1 2 1`, `1 3 10`, `2 3 50` and a lone site 4, try `0 crash 2`, `0 crash 4`, `10 link 1 4 0`, `20 price 1 2 100` and `30 recover 2`. The first build chooses all three links of the triangle, but site 1 has given up two of them before site 2 chooses the last.
 
 ## Rules that must always hold
 1. Whenever changes come, a tree that's shown as finished is exactly the final network's cheapest for that part. Equal prices are settled by the lower endpoint number, and then by the higher.
-2. Neither the chosen links nor the standing ones ever form a cycle, and a finished part's standing links are exactly its tree.
+2. Neither the chosen links nor the standing ones ever form a cycle, and a finished part's standing links are exactly its tree. No run gets past a cycle among the links chosen in one build.
 3. A disconnected network finishes with a separate tree for each part, and no site is left out unless it has retired.
 4. A site acts only on its own links, the clock and what its neighbors tell it.
 5. A question that comes too early waits, and is answered once the site has caught up, unless a change makes the site start over first.

@@ -324,3 +324,11 @@ test "a rise doesn't hide a fall from ends that were down for both" {
   text = printed(kite(), "50 crash 1\n50 crash 3\n{changes}\n80 recover 1\n90 recover 3", perfect)
   expect text.contains("  add 1-3, price 1\n\ntotal cost 6\n")
 }
+
+// In the first build, site 1 chooses 1-2 and site 3 chooses 1-3. Site 1 then gives both up, so 1-2
+// is spare when it rises, and site 2, which wakes in the first build, rightly chooses 2-3.
+test "links that have been given up don't make a cycle with one that's chosen later" {
+  map = prices.parse("1 2 1\n1 3 10\n2 3 50\n4")
+  lines = "0 crash 2\n0 crash 4\n10 link 1 4 0\n20 price 1 2 100\n30 recover 2\n100 recover 4"
+  expect printed(map, lines, perfect).contains("\ntotal cost 60\n")
+}

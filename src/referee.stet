@@ -3,8 +3,9 @@
 import ./changes { Rise }
 import ./forest { Forest, forest_of, part_of }
 import ./forest_proofs { has_no_cycle, never_has_a_cycle }
+import ./holdings { Holdings }
 import ./messages { Epoch }
-import ./network { Ends, Link, Network, Price }
+import ./network { Ends, Link, Network, Price, Site }
 
 // How far a site has got. It's outdated if it's still in a build from before its part's last
 // change.
@@ -19,6 +20,7 @@ pub type Referee {
   since: Map<Link, Epoch>,  // when each of that forest's links came into it
   past: Map<Link, List<Term>> = Map(),
   chosen: Map<Ends, Epoch> = Map(),  // the latest build in which each link was chosen
+  holdings: Holdings,
   rises: Map<Ends, List<Rise>> = Map(),
   stand_ins: Set<(Link, Epoch)> = Set(),  // the links that rises have brought into a build's forest
 }
@@ -44,7 +46,11 @@ pub fn Referee.new(map: Network) -> Referee {
   claim result.chosen.is_empty()
 
   cheapest = forest.cheapest(map)
-  Referee { cheapest, since: Map.of(cheapest.links, link => (link, 0)) }
+  Referee {
+    cheapest,
+    since: Map.of(cheapest.links, link => (link, 0)),
+    holdings: Holdings(map.site_count()),
+  }
 }
 
 // The network has become `map`. Earlier builds may still be going on, and each is still held to the
@@ -149,7 +155,7 @@ fn Referee.was_chosen_since(self, link: Link, epoch: Epoch) -> Bool {
   @chosen.get(link.ends()) is some(latest) and latest >= epoch
 }
 
-pub fn Referee.witness_choice(edit self, link: Link, epoch: Epoch) {
+pub fn Referee.witness_choice(edit self, link: Link, epoch: Epoch, chooser: Site) {
   // A wrong choice is never passed over, and a right one is never left out.
   claim (old self).approves(link, epoch)
   claim if @rises.is_empty() and @stand_ins.is_empty() { (old self).allows(link, epoch) }
@@ -160,7 +166,11 @@ pub fn Referee.witness_choice(edit self, link: Link, epoch: Epoch) {
     other == link.ends() or @chosen.get(other) == (old @chosen).get(other)
   }
 
+  // Even a link that's approved is checked for a cycle.
+  claim Holdings.choose(_, chooser, link, epoch) returned _
+
   if not @approves(link, epoch) { panic("a site chose a link that isn't in the cheapest tree") }
+  @holdings.choose(chooser, link, epoch)
   edit last = @chosen.get_or_insert(link.ends(), epoch)
   last = max(last, epoch)
 }
@@ -173,6 +183,7 @@ pub fn Referee.witness_cut(edit self, link: Link) {
   }
 
   @chosen.swap_remove(link.ends())
+  @holdings.release(link.low, link.high)
 }
 
 // `epoch` is the later of its ends' builds, since a link is given up once either has moved on.

@@ -14,7 +14,7 @@ const third = Link { price: 5, low: 1, high: 2 }
 fn verdict(choices: [Link], is_finished: [Bool]) -> List<Link>? {
   tasks.isolated(() => {
     var referee = triangle()
-    for link in choices { referee.witness_choice(link, 0) }
+    for link in choices { referee.witness_choice(link, 0, link.low) }
     progress = is_finished.map(is_done => if is_done { Progress.finished } else { :building })
     referee.final_links(triangle_map(), [0; 4], progress)
   }) catch _ {
@@ -58,7 +58,7 @@ test "each build is held to the cheapest forest of its own time" {
 
 test "an earlier build's link stays, at its new price, until it's cut or an end starts over" {
   var referee = triangle()
-  referee.witness_choice(second, 0)
+  referee.witness_choice(second, 0, 0)
   referee.revise(repriced(), 10)
   progress = [Progress.outdated; 4]
   expect referee.final_links(repriced(), [0; 4], progress) == [Link { price: 9, low: 0, high: 2 }]
@@ -70,14 +70,14 @@ test "an earlier build's link stays, at its new price, until it's cut or an end 
 test "the referee stops a left-over link at a site that's up to date, or that closes a cycle" {
   sim.allow_panics(2)
   var referee = triangle()
-  for link in [first, second] { referee.witness_choice(link, 0) }
+  for link in [first, second] { referee.witness_choice(link, 0, link.low) }
   referee.revise(repriced(), 10)
   expect tasks.isolated(
     () => referee.final_links(repriced(), [0; 4], [Progress.building; 4])
   ) fails tasks.StopReport { .. }
 
-  referee.witness_choice(first, 10)
-  referee.witness_choice(third, 10)
+  referee.witness_choice(first, 10, 1)
+  referee.witness_choice(third, 10, 1)
   expect tasks.isolated(
     () => referee.final_links(repriced(), [0, 10, 0, 0], [Progress.outdated; 4])
   ) fails tasks.StopReport { .. }
@@ -103,14 +103,27 @@ test "a site may let a newcomer in at the old price, once the newcomer has chose
   for link in [second, third] { referee.witness_rise(link, Rise { tick: 10, price: 9 }) }
   referee.reconsider(triangle_map(), 0)
   expect not referee.approves(second, 0)
-  referee.witness_choice(Link { ..second, price: 9 }, 0)
+  referee.witness_choice(Link { ..second, price: 9 }, 0, 0)
   expect referee.approves(second, 0)
 }
 
 test "repeating a link that a later build has chosen doesn't let it into an earlier one" {
   var referee = triangle()
   referee.revise(repriced(), 10)
-  referee.witness_choice(third, 10)
+  referee.witness_choice(third, 10, 1)
   referee.witness_rise(third, Rise { tick: 20, price: 5 })
   expect not referee.approves(third, 0)
+}
+
+test "the referee stops a cycle in one build, though a rise has had each of its links approved" {
+  sim.allow_panics(1)
+  var referee = triangle()
+  for link in [first, second] { referee.witness_choice(link, 0, 0) }
+  referee.witness_rise(second, Rise { tick: 10, price: 9 })
+  referee.reconsider(triangle_map(), 0)
+  expect referee.approves(third, 0)
+  expect tasks.isolated(() => {
+    var trial = copy referee
+    trial.witness_choice(third, 0, 1)
+  }) fails tasks.StopReport { .. }
 }

@@ -431,7 +431,7 @@ fn World.perform(edit self, site: Site, actions: [Action], edit judge: Referee) 
           judge.reconsider(network_at(@listed, @transport.incidents, epoch), epoch)
         }
 
-        judge.witness_choice(link, epoch)
+        judge.witness_choice(link, epoch, site)
       }
       :merge(edge, level) => {
         link = @stations[site].node.state.links[edge]
