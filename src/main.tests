@@ -830,3 +830,37 @@ test "a repeat is judged against the price just before it" with scenarios {
 
   expect_printed("1 2 5", "20 price 1 2 9\n40 price 1 2 9\n60 price 1 2 5", expected)
 }
+
+test "rises during a staged rollout cause no drop" with scenarios {
+  expected = """
+    tick 0: site 2 crashes
+    tick 0: site 3 crashes
+    tick 1: merge over 0-1: two level 0 fragments become level 1 fragment 0-1
+    tick 150: link 1-2 goes from price 20 to 21
+    tick 200: site 2 recovers
+    tick 201: join over 1-2: site 2's level 0 fragment joins level 1 fragment 0-1
+    tick 250: link 2-3 goes from price 30 to 31
+    tick 300: site 3 recovers
+    tick 301: join over 2-3: site 3's level 0 fragment joins level 1 fragment 0-1
+
+    tree of sites 0 1 2 3, finished at tick 306
+      link 0-1, price 10
+      link 1-2, price 21
+      link 2-3, price 31
+      cost 62
+
+    against the price list's backbone, cost 60
+      keep 1-2, price 20 to 21
+      keep 2-3, price 30 to 31
+
+    total cost 62
+    messages 18, early questions 2, retries 2, packets lost 2, duplicated 0
+
+    """
+
+  expect_printed(
+    "0 1 10\n1 2 20\n2 3 30",
+    "0 crash 2\n200 recover 2\n150 price 1 2 21\n0 crash 3\n300 recover 3\n250 price 2 3 31",
+    expected,
+  )
+}
