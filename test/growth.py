@@ -1,0 +1,36 @@
+#!/usr/bin/env python3
+"""Long scripts that are drawn at random take time in proportion to their length and traffic."""
+import random
+from functools import partial
+
+from timing import check_growth
+
+
+def rollout(reach, group, site_count):
+    """Sites come up in groups, each linked to a few of the `reach` sites before it.
+
+    Those links rise during the build, often by enough to change the backbone.
+    """
+    rng = random.Random(reach)
+    links, lines, up_at = [], [], []
+    for first in range(0, site_count, group):
+        for site in range(first, first + group):
+            up_at.append(1000 * (first + 1))
+            lines += [f"0 crash {site}", f"{up_at[site]} recover {site}"]
+            if site > first:
+                links.append((rng.randrange(first, site), site, rng.randrange(10)))
+        earlier = range(max(first - reach, 0), first)
+        for other in rng.sample(earlier, min(len(earlier), 3)):
+            price = 100 * first + rng.randrange(50)
+            links.append((other, first, price))
+            tick = up_at[other] - rng.randrange(1, 500)
+            lines.append(f"{tick} price {other} {first} {price + rng.randrange(50)}")
+    return links, lines, []
+
+
+rollouts = [
+    (f"groups of {group}, linked up to {reach} back", 20_000, partial(rollout, reach, group))
+    for reach, group in [(2, 1), (50, 1), (20_000, 1), (10, 4)]
+]
+
+check_growth(rollouts)
