@@ -10,6 +10,10 @@ pub type Site = Size
 pub type Price = Int where it >= 0
 pub data Link { price: Price, low: Site, high: Site } where low < high
 
+pub fn link_between(a: Site, b: Site, price: Price) -> Link {
+  Link { price, low: min(a, b), high: max(a, b) }
+}
+
 // Equal prices are settled by the lower endpoint, and then by the higher.
 pub fn Link.is_cheaper_than(self, other: Link) -> Bool {
   claim result == comes_before(self, other)

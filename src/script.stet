@@ -1,7 +1,7 @@
 // Reads a script of crashes, recoveries and changes to the network.
 import ./changes { Change }
 import ./input { BadLine, whole_number }
-import ./network { Link, Network, Price, Site, SiteNumber, find_site }
+import ./network { Link, Network, Price, Site, SiteNumber, find_site, link_between }
 
 pub type Happening = crash(Site) | recover(Site) | change(Change)
 pub type Tick = Int where it >= 0
@@ -174,10 +174,6 @@ fn Ledger.grant(edit self, request: Request) -> Happening {
       :change(:retire(site, links.sorted_by(link => (link.low, link.high))))
     }
   }
-}
-
-fn link_between(a: Site, b: Site, price: Price) -> Link {
-  Link { price, low: min(a, b), high: max(a, b) }
 }
 
 fn Ledger.refuse_retired(self, site: Site) {
