@@ -3,6 +3,7 @@
 // rises, until some other change to it takes both of its ends out of that build.
 import graph
 import ./changes { Change }
+import ./forest { forest_of }
 import ./messages { Epoch }
 import ./network { Link, Network, Price, Site, link_between }
 
@@ -13,6 +14,23 @@ data Revision { tick: Epoch, other: Site, was: Price? }
 type Record { prices: Map<Site, Price> = Map(), revisions: List<Revision> = [] }
 
 pub type Archive { records: List<Record> }
+
+spec fn Record.price_in(self, epoch: Epoch, other: Site) -> Price? {
+  next = @revisions.first_where(revision => revision.tick > epoch and revision.other == other)
+  if next is some(revision) { revision.was } else { @prices.get(other) }
+}
+
+spec fn Archive.lists(self, link: Link, epoch: Epoch, site: Site, other: Site) -> Bool {
+  site < @records.size and @records[site].price_in(epoch, other) == link.price
+}
+
+// This is the network that the build is held to.
+pub spec fn Archive.shows(self, map: Network, epoch: Epoch) -> Bool {
+  every link: Link {
+    map.links.has(link) == @lists(link, epoch, link.low, link.high)
+      and map.links.has(link) == @lists(link, epoch, link.high, link.low)
+  }
+}
 
 pub fn Archive.new(map: Network) -> Archive {
   var archive = Archive { records: List.filled(map.site_count(), Record {}) }
@@ -72,6 +90,10 @@ fn Archive.links_at(self, site: Site, epoch: Epoch) -> List<Link> {
 // around it. The search starts at the end that chose it. A right choice is the cheapest way out of
 // that end's fragment, so the search stays inside it, and a fragment chooses just once.
 pub fn Archive.is_in_forest(self, link: Link, epoch: Epoch, chooser: Site) -> Bool {
+  claim every map: Network {
+    if result and @shows(map, epoch) { forest_of(map.links).has(link) }
+  }
+
   if not @links_at(chooser, epoch).has(link) { return false }
   reached = graph.reachable([chooser], site => {
     @links_at(site, epoch).filter(own => own.is_cheaper_than(link)).map(own => own.other_end(site))

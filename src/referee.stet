@@ -1,6 +1,7 @@
 // Watches a run with the whole map in hand, and stops the program if a site ever makes a wrong
 // choice. Nothing that it works out from the map reaches a site.
-import ./changes { Rise }
+import ./archive { Archive }
+import ./changes { Change, Rise }
 import ./forest { Forest, forest_of, part_of }
 import ./forest_proofs { has_no_cycle, never_has_a_cycle }
 import ./holdings { Holdings }
@@ -21,6 +22,7 @@ pub type Referee {
   past: Map<Link, List<Term>> = Map(),
   chosen: Map<Ends, Epoch> = Map(),  // the latest build in which each link was chosen
   holdings: Holdings,
+  archive: Archive,
   rises: Map<Ends, List<Rise>> = Map(),
   stand_ins: Set<(Link, Epoch)> = Set(),  // the links that rises have brought into a build's forest
 }
@@ -50,6 +52,7 @@ pub fn Referee.new(map: Network) -> Referee {
     cheapest,
     since: Map.of(cheapest.links, link => (link, 0)),
     holdings: Holdings(map.site_count()),
+    archive: Archive(map),
   }
 }
 
@@ -99,9 +102,15 @@ fn covers(past: Map<Link, List<Term>>, link: Link, epoch: Epoch) -> Bool {
   past.get(link) is some(terms) and terms.any(term => term.from <= epoch < term.until)
 }
 
+// This is for any change but a rise.
+pub fn Referee.witness_change(edit self, tick: Epoch, change: Change) {
+  @archive.revise(tick, change)
+}
+
 // A repeat is left out, since it gives `approves` no reason to let a choice off.
 pub fn Referee.witness_rise(edit self, link: Link, rise: Rise) {
   if rise.price == link.price { return }
+  @archive.raise(link, rise.price)
   @rises.get_or_insert(link.ends(), []).push(rise)
 }
 
@@ -111,26 +120,19 @@ fn Referee.raised_price(self, link: Link, epoch: Epoch) -> Price? {
   rises.filter(rise => rise.tick > epoch).map(rise => rise.price).max()
 }
 
-fn Referee.as_raised(self, link: Link, epoch: Epoch) -> Link {
-  Link { ..link, price: max(link.price, @raised_price(link, epoch) else link.price) }
-}
-
-// Works out a build's forest again, with the rises since its tick. `map` is the network as it was
-// then. That takes a pass over the network, so it's put off until a choice isn't approved.
-pub fn Referee.reconsider(edit self, map: Network, epoch: Epoch) {
-  // Only the links of that forest are let in, and only to this build.
-  claim last forest.cheapest(raised) returned _
-    and is_permutation(raised.links, map.links.map(link => (old self).as_raised(link, epoch)))
-    and every entry: (Link, Epoch) {
-      if @stand_ins.has(entry) {
-        (old @stand_ins).has(entry) or (entry.1 == epoch and forest_of(raised.links).has(entry.0))
+// Lets the link in if rises have brought it into this build's forest. That takes a search, so it's
+// put off until a choice isn't approved.
+pub fn Referee.reconsider(edit self, link: Link, epoch: Epoch, chooser: Site) {
+  // Only a link of that forest is let in, and only to this build.
+  claim every entry: (Link, Epoch) {
+    if @stand_ins.has(entry) and not (old @stand_ins).has(entry) {
+      entry == (link, epoch) and every map: Network {
+        if @archive.shows(map, epoch) { forest_of(map.links).has(link) }
       }
     }
-
-  links = map.links.map(link => @as_raised(link, epoch))
-  for link in forest.cheapest(Network(map.numbers, links)).links {
-    if not @allows(link, epoch) { @stand_ins.add((link, epoch)) }
   }
+
+  if @archive.is_in_forest(link, epoch, chooser) { @stand_ins.add((link, epoch)) }
 }
 
 pub fn Referee.approves(self, link: Link, epoch: Epoch) -> Bool {

@@ -83,25 +83,37 @@ test "the referee stops a left-over link at a site that's up to date, or that cl
   ) fails tasks.StopReport { .. }
 }
 
+fn Referee.reconsider_all(edit self, epoch: Epoch) {
+  for link in [first, second, third] {
+    for price in [5, 9] { @reconsider(Link { ..link, price }, epoch, link.low) }
+  }
+}
+
 test "after a rise, a build is held to the forest of the raised prices" {
   var referee = triangle()
   referee.witness_rise(second, Rise { tick: 10, price: 9 })
-  referee.reconsider(triangle_map(), 0)
+  referee.reconsider_all(0)
   expect referee.approves(first, 0) and referee.approves(third, 0)
   expect not referee.approves(Link { ..second, price: each(5, 9) }, 0)
 }
 
 test "a repeated price, or a rise from before the build, lets no other link in" {
   var referee = triangle()
-  referee.witness_rise(second, each(Rise { tick: 30, price: 5 }, Rise { tick: 20, price: 9 }))
-  referee.reconsider(triangle_map(), 20)
+  if each(true, false) {
+    referee.witness_rise(second, Rise { tick: 30, price: 5 })
+  } else {
+    referee.witness_rise(second, Rise { tick: 20, price: 9 })
+    referee.witness_change(20, :reprice(Link { ..second, price: 9 }, 5))
+  }
+
+  referee.reconsider_all(20)
   expect referee.approves(second, 20) and not referee.approves(third, 20)
 }
 
 test "a site may let a newcomer in at the old price, once the newcomer has chosen at the new" {
   var referee = triangle()
   for link in [second, third] { referee.witness_rise(link, Rise { tick: 10, price: 9 }) }
-  referee.reconsider(triangle_map(), 0)
+  referee.reconsider_all(0)
   expect not referee.approves(second, 0)
   referee.witness_choice(Link { ..second, price: 9 }, 0, 0)
   expect referee.approves(second, 0)
@@ -120,7 +132,7 @@ test "the referee stops a cycle in one build, though a rise has had each of its 
   var referee = triangle()
   for link in [first, second] { referee.witness_choice(link, 0, 0) }
   referee.witness_rise(second, Rise { tick: 10, price: 9 })
-  referee.reconsider(triangle_map(), 0)
+  referee.reconsider_all(0)
   expect referee.approves(third, 0)
   expect tasks.isolated(() => {
     var trial = copy referee

@@ -45,7 +45,6 @@ pub fn Outcome.is_finished(self) -> Bool {
 }
 
 type World {
-  listed: Network,
   map: Network,
   stations: List<Station>,
   transport: Transport,
@@ -220,16 +219,10 @@ fn links_by_site(map: Network) -> List<List<Link>> {
   own_links
 }
 
-// The network once the changes up to and including this tick have been made.
-fn network_at(listed: Network, incidents: [Incident], tick: Tick) -> Network {
-  changes.apply(listed, changes_in(incidents.filter(incident => incident.tick <= tick)))
-}
-
 // The changes at tick 0 come before any site starts, so they're made here and need no rebuild.
 fn World.new(listed: Network, incidents: [Incident], conditions: Conditions) -> World {
-  map = network_at(listed, incidents, 0)
+  map = changes.apply(listed, changes_in(incidents.filter(incident => incident.tick == 0)))
   World {
-    listed,
     stations: nodes_for(map).map(node => Station(node)),
     transport: Transport(map, incidents, conditions),
     finished_at: List.filled(map.site_count(), none),
@@ -284,6 +277,7 @@ fn World.note(edit self, tick: Tick, change: Change, edit judge: Referee) {
     return @raise(link, Rise { tick, price }, edit judge)
   }
 
+  judge.witness_change(tick, change)
   @rebuild_ends.extend(change.ends())
   for site in change.ends() { @unheard[site] = tick }
   for link in change.severed() {
@@ -427,10 +421,7 @@ fn World.perform(edit self, site: Site, actions: [Action], edit judge: Referee) 
         @transport.send(site, @board.outward(site, edge), Stamped { epoch, message })
       :choose(edge) => {
         link = @stations[site].node.state.links[edge]
-        if not judge.approves(link, epoch) {
-          judge.reconsider(network_at(@listed, @transport.incidents, epoch), epoch)
-        }
-
+        if not judge.approves(link, epoch) { judge.reconsider(link, epoch, site) }
         judge.witness_choice(link, epoch, site)
       }
       :merge(edge, level) => {

@@ -48,7 +48,7 @@ pub type Transport {
   conditions: Conditions,
   rng: random.Rng,
   agenda: Agenda<Event>,
-  pub readonly incidents: List<Incident>,
+  incidents: List<Incident>,
   lanes: List<Lane>,
   first_lanes: Map<Ends, LaneId>,  // for each link, the lane from its lower end
   outgoing: List<List<LaneId>>,    // for each site, by edge
