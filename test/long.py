@@ -1,5 +1,8 @@
 #!/usr/bin/env python3
 """Long scripts of the kinds that operators have reported take time in proportion to their length."""
+import itertools
+import random
+
 from timing import check_growth
 
 
@@ -11,6 +14,18 @@ def rollout(site_count):
     return links, lines, []
 
 
+def stream(line_count):
+    rng = random.Random(1)
+    pairs = list(itertools.combinations(range(1, 7), 2))
+    links = [(a, b, rng.randint(100, 1000)) for a, b in pairs]
+    lines = [
+        f"{20 * turn} price {a} {b} {rng.randint(100, 1000)}"
+        for turn, (a, b) in enumerate(rng.choices(pairs, k=line_count), 1)
+    ]
+    return links, lines, []
+
+
 check_growth([
     ("rises during a staged rollout", 40_000, rollout),
+    ("a stream of prices", 800_000, stream),
 ])

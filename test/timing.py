@@ -4,7 +4,7 @@ import re
 import resource
 import subprocess
 
-PERFECT = ["--loss", "0", "--delay", "1"]
+LIMIT = 3
 
 
 def processor_seconds():
@@ -35,7 +35,9 @@ def check_growth(cases):
     too_slow = []
     for name, length, make in cases:
         slowdown = pace(*make(length)) / pace(*make(length // 16))
+        if slowdown > LIMIT:  # The machine may have been busy for just the long run.
+            slowdown = pace(*make(length)) / pace(*make(length // 16))
         print(f"{name}: each step takes {slowdown:.1f} times as long at a length of {length}")
-        if slowdown > 4:
+        if slowdown > LIMIT:
             too_slow.append(name)
     assert not too_slow, too_slow
