@@ -1,5 +1,6 @@
 #!/usr/bin/env python3
 """Long scripts that are drawn at random take time in proportion to their length and traffic."""
+import itertools
 import random
 from functools import partial
 
@@ -28,9 +29,28 @@ def rollout(reach, group, site_count):
     return links, lines, []
 
 
+def churn(kinds, gap, line_count):
+    """Every `gap` ticks, a random link of a triangle gets one of these kinds of change."""
+    rng = random.Random(gap)
+    pairs = list(itertools.combinations(range(3), 2))
+    prices = {pair: rng.randrange(4) for pair in pairs}
+    links = [(*pair, price) for pair, price in prices.items()]
+    lines = []
+    for turn, (a, b) in enumerate(rng.choices(pairs, k=line_count), 1):
+        kind = rng.choice(kinds)
+        prices[a, b] = rng.randrange(4) + (prices[a, b] if kind == "rise" else 0)
+        lines.append(f"{gap * turn} price {a} {b} {prices[a, b]}")
+    return links, lines, []
+
+
 rollouts = [
     (f"groups of {group}, linked up to {reach} back", 20_000, partial(rollout, reach, group))
     for reach, group in [(2, 1), (50, 1), (20_000, 1), (10, 4)]
 ]
 
-check_growth(rollouts)
+churns = [
+    ("rises during rebuilds", 300_000, partial(churn, ["rise", "rise", "price"], 15)),
+    ("rises between rebuilds", 300_000, partial(churn, ["rise", "price"], 500)),
+]
+
+check_growth(rollouts + churns)
