@@ -7,6 +7,7 @@ import ./forest_proofs { has_no_cycle, never_has_a_cycle }
 import ./holdings { Holdings }
 import ./messages { Epoch }
 import ./network { Ends, Link, Network, Price, Site }
+import ./peaks { Peaks }
 
 // How far a site has got. It's outdated if it's still in a build from before its part's last
 // change.
@@ -23,13 +24,21 @@ pub type Referee {
   chosen: Map<Ends, Epoch> = Map(),  // the latest build in which each link was chosen
   holdings: Holdings,
   archive: Archive,
-  rises: Map<Ends, List<Rise>> = Map(),
+  rises: Map<Ends, Peaks> = Map(),
   stand_ins: Set<(Link, Epoch)> = Set(),  // the links that rises have brought into a build's forest
 }
   claim every link: Link { @since.has(link) == @cheapest.links.has(link) }
   claim every _, epoch in @since { epoch <= @latest }
   claim every _, terms in @past {
-    every term in terms { term.until <= @latest }
+    every term in terms { term.from < term.until <= @latest }
+  }
+
+  // A link's terms are in order, so they can be searched.
+  claim every link, terms in @past {
+    every later, term in terms {
+      term.until <= (@since.get(link) else @latest)
+        and every earlier in 0..later { terms[earlier].until <= term.from }
+    }
   }
 
 // The referee's answer is the one for this network.
@@ -95,10 +104,15 @@ pub fn Referee.revise(edit self, map: Network, now: Epoch) {
 }
 
 fn Referee.allows(self, link: Link, epoch: Epoch) -> Bool {
-  (@since.get(link) is some(from) and from <= epoch) or covers(@past, link, epoch)
+  claim result
+    == ((@since.get(link) is some(start) and start <= epoch) or covers(@past, link, epoch))
+
+  if @since.get(link) is some(from) and from <= epoch { return true }
+  terms = @past.get(link) else return false
+  terms.get(terms.partition_point(term => term.until <= epoch)) is some(next) and next.from <= epoch
 }
 
-fn covers(past: Map<Link, List<Term>>, link: Link, epoch: Epoch) -> Bool {
+spec fn covers(past: Map<Link, List<Term>>, link: Link, epoch: Epoch) -> Bool {
   past.get(link) is some(terms) and terms.any(term => term.from <= epoch < term.until)
 }
 
@@ -111,13 +125,13 @@ pub fn Referee.witness_change(edit self, tick: Epoch, change: Change) {
 pub fn Referee.witness_rise(edit self, link: Link, rise: Rise) {
   if rise.price == link.price { return }
   @archive.raise(link, rise.price)
-  @rises.get_or_insert(link.ends(), []).push(rise)
+  @rises.get_or_insert(link.ends(), Peaks()).add(rise)
 }
 
 // The highest price that a rise has given the link since this build's tick.
 fn Referee.raised_price(self, link: Link, epoch: Epoch) -> Price? {
   rises = try @rises.get(link.ends())
-  rises.filter(rise => rise.tick > epoch).map(rise => rise.price).max()
+  rises.highest_after(epoch)
 }
 
 // Lets the link in if rises have brought it into this build's forest. That takes a search, so it's
@@ -139,8 +153,8 @@ pub fn Referee.approves(self, link: Link, epoch: Epoch) -> Bool {
   // No link is first chosen at a price that has since risen, or from outside its build's forest.
   claim if result and not @was_chosen_since(link, epoch) {
     (@allows(link, epoch) or @stand_ins.has((link, epoch)))
-      and every rise in @rises.get(link.ends()) else [] {
-        rise.tick <= epoch or rise.price <= link.price
+      and if @rises.get(link.ends()) is some(rises) {
+        every rise in rises.all { rise.tick <= epoch or rise.price <= link.price }
       }
   }
 
