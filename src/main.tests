@@ -864,3 +864,29 @@ test "rises during a staged rollout cause no drop" with scenarios {
     expected,
   )
 }
+
+test "a link can go and come back again and again" with scenarios {
+  expected = """
+    tick 1: merge over 1-2: two level 0 fragments become level 1 fragment 1-2
+    tick 1000: link 1-2 is cut
+    tick 1000: drop 1-2
+    tick 2000: link 1-2 is added, price 1
+    tick 2001: merge over 1-2: two level 0 fragments become level 1 fragment 1-2
+    tick 3000: link 1-2 is cut
+    tick 3000: drop 1-2
+    tick 4000: link 1-2 is added, price 1
+    tick 4001: merge over 1-2: two level 0 fragments become level 1 fragment 1-2
+
+    tree of sites 1 2, finished at tick 4003
+      link 1-2, price 1
+      cost 1
+
+    against the price list's backbone, cost 1
+
+    total cost 1
+    messages 18, early questions 0, retries 0, packets lost 0, duplicated 0
+
+    """
+
+  expect_printed("1 2 1", "1000 cut 1 2\n2000 link 1 2 1\n3000 cut 1 2\n4000 link 1 2 1", expected)
+}

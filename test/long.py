@@ -5,6 +5,8 @@ import random
 
 from timing import check_growth
 
+FOUR_SITES = [(1, 2, 1), (2, 3, 2), (1, 3, 3), (3, 4, 4)]
+
 
 def rollout(site_count):
     links = [(i - 1, i, 10 * i) for i in range(1, site_count)]
@@ -25,7 +27,14 @@ def stream(line_count):
     return links, lines, []
 
 
+def flap(line_count):
+    changes = ["link 1 2 1", "cut 1 2"]
+    lines = [f"{1000 * turn} {changes[turn % 2]}" for turn in range(1, line_count + 1)]
+    return FOUR_SITES, lines, []
+
+
 check_growth([
     ("rises during a staged rollout", 40_000, rollout),
     ("a stream of prices", 800_000, stream),
+    ("a link that keeps going and coming back", 200_000, flap),
 ])
