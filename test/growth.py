@@ -30,16 +30,24 @@ def rollout(reach, group, site_count):
 
 
 def churn(kinds, gap, line_count):
-    """Every `gap` ticks, a random link of a triangle gets one of these kinds of change."""
+    """Every `gap` ticks, a random link of a triangle gets one of these kinds of change.
+
+    One that has been cut is added again at its next turn.
+    """
     rng = random.Random(gap)
     pairs = list(itertools.combinations(range(3), 2))
     prices = {pair: rng.randrange(4) for pair in pairs}
     links = [(*pair, price) for pair, price in prices.items()]
     lines = []
     for turn, (a, b) in enumerate(rng.choices(pairs, k=line_count), 1):
-        kind = rng.choice(kinds)
+        kind = rng.choice(kinds) if (a, b) in prices else "link"
+        if kind == "cut":
+            del prices[a, b]
+            lines.append(f"{gap * turn} cut {a} {b}")
+            continue
         prices[a, b] = rng.randrange(4) + (prices[a, b] if kind == "rise" else 0)
-        lines.append(f"{gap * turn} price {a} {b} {prices[a, b]}")
+        verb = "price" if kind == "rise" else kind
+        lines.append(f"{gap * turn} {verb} {a} {b} {prices[a, b]}")
     return links, lines, []
 
 
@@ -51,6 +59,8 @@ rollouts = [
 churns = [
     ("rises during rebuilds", 300_000, partial(churn, ["rise", "rise", "price"], 15)),
     ("rises between rebuilds", 300_000, partial(churn, ["rise", "price"], 500)),
+    ("cuts between rebuilds", 200_000, partial(churn, ["cut"], 400)),
+    ("cuts and rises during rebuilds", 200_000, partial(churn, ["cut", "rise", "price"], 10)),
 ]
 
 check_growth(rollouts + churns)
