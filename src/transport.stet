@@ -60,6 +60,7 @@ pub type Transport {
   claim is_wired(@links, @lanes, @outgoing)
   claim is_indexed(@lanes, @first_lanes)
   claim every _, id in @first_lanes { not @lanes[id].is_cut() and not @lanes[id + 1].is_cut() }
+  claim every id, lane in @lanes { lane.is_cut() or is_listed(@first_lanes, id) }
   claim every method except [rewire] { @links == old @links }
 
   // A lane that has been cut is never used for a link again.
@@ -168,6 +169,12 @@ pub fn Transport.rewire(edit self, map: Network, severed: [Link]) {
     }
   }
 
+  // The lanes of links that were cut earlier pile up, so only those in use are visited.
+  for _, id in @first_lanes {
+    @lanes[id].edge = none
+    @lanes[id + 1].edge = none
+  }
+
   for link in severed { @first_lanes.swap_remove(link.ends()) }
   @outgoing = wire(map, edit @lanes, edit @first_lanes)
   @links = proof_only(map.links)
@@ -181,20 +188,20 @@ spec fn keeps_channels(was: [Lane], now: [Lane]) -> Bool {
   was.size <= now.size and every id, lane in was { now[id].channel == lane.channel }
 }
 
-// Gives each link the lanes that are listed for it, or else new ones, and cuts the rest. Returns
-// each site's outgoing lanes.
+// Gives each link the lanes that are listed for it, or else new ones, and leaves the rest cut.
+// Returns each site's outgoing lanes.
 fn wire(
   map: Network,
   edit lanes: List<Lane>,
   edit first_lanes: Map<Ends, LaneId>,
 ) -> List<List<LaneId>> {
-  proved require is_indexed(lanes, first_lanes)
+  proved require is_indexed(lanes, first_lanes), every lane in lanes { lane.is_cut() }
   claim is_wired(map.links, lanes, result) and is_indexed(lanes, first_lanes)
   claim every _, id in first_lanes { not lanes[id].is_cut() and not lanes[id + 1].is_cut() }
   claim keeps_channels(old lanes, lanes)
   claim every id in 0..old lanes.size { lanes[id].is_cut() or is_listed(old first_lanes, id) }
+  claim every id, lane in lanes { lane.is_cut() or is_listed(first_lanes, id) }
 
-  for edit lane in lanes { lane.edge = none }
   var outgoing = List.filled(map.site_count(), List<LaneId>())
 
   // The links come cheapest first, which is also how each site numbers its edges.
