@@ -890,3 +890,33 @@ test "a link can go and come back again and again" with scenarios {
 
   expect_printed("1 2 1", "1000 cut 1 2\n2000 link 1 2 1\n3000 cut 1 2\n4000 link 1 2 1", expected)
 }
+
+test "a site that was down for many changes joins the last one's build" with scenarios {
+  expected = """
+    tick 1: merge over 3-4: two level 0 fragments become level 1 fragment 3-4
+    tick 50: site 4 crashes
+    tick 1000: link 3-4 goes from price 4 to 5
+    tick 1000: drop 3-4
+    tick 2000: link 3-4 goes from price 5 to 4
+    tick 3000: link 3-4 goes from price 4 to 5
+    tick 4000: link 3-4 goes from price 5 to 4
+    tick 5000: site 4 recovers
+    tick 5001: merge over 3-4: two level 0 fragments become level 1 fragment 3-4
+
+    tree of sites 3 4, finished at tick 5003
+      link 3-4, price 4
+      cost 4
+
+    against the price list's backbone, cost 4
+
+    total cost 4
+    messages 15, early questions 0, retries 4, packets lost 4, duplicated 0
+
+    """
+
+  expect_printed(
+    "3 4 4",
+    "50 crash 4\n1000 price 3 4 5\n2000 price 3 4 4\n3000 price 3 4 5\n4000 price 3 4 4\n5000 recover 4",
+    expected,
+  )
+}

@@ -3,7 +3,7 @@
 import itertools
 import random
 
-from timing import check_growth
+from timing import GOOD_LINKS, check_growth
 
 FOUR_SITES = [(1, 2, 1), (2, 3, 2), (1, 3, 3), (3, 4, 4)]
 
@@ -33,8 +33,15 @@ def flap(line_count):
     return FOUR_SITES, lines, []
 
 
+def outage(line_count):
+    lines = [f"{1000 * turn} price 3 4 {4 + turn % 2}" for turn in range(1, line_count + 1)]
+    lines += ["50 crash 4", f"{1000 * (line_count + 1)} recover 4"]
+    return FOUR_SITES, lines, GOOD_LINKS
+
+
 check_growth([
     ("rises during a staged rollout", 40_000, rollout),
     ("a stream of prices", 800_000, stream),
     ("a link that keeps going and coming back", 200_000, flap),
+    ("many changes during one outage", 400_000, outage),
 ])

@@ -4,6 +4,7 @@ import re
 import resource
 import subprocess
 
+GOOD_LINKS = ["--loss", "0", "--delay", "1"]
 LIMIT = 3
 
 
