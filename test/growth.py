@@ -4,7 +4,7 @@ import itertools
 import random
 from functools import partial
 
-from timing import check_growth
+from timing import GOOD_LINKS, check_growth
 
 
 def rollout(reach, group, site_count):
@@ -51,6 +51,13 @@ def churn(kinds, gap, line_count):
     return links, lines, []
 
 
+def outage(kinds, options, line_count):
+    """A fourth site is down while the triangle changes, and then hears of every build in turn."""
+    links, lines, _ = churn(kinds, 100, line_count)
+    lines += ["50 crash 3", f"{100 * (line_count + 1)} recover 3"]
+    return links + [(site, 3, site + 1) for site in range(3)], lines, options
+
+
 rollouts = [
     (f"groups of {group}, linked up to {reach} back", 20_000, partial(rollout, reach, group))
     for reach, group in [(2, 1), (50, 1), (20_000, 1), (10, 4)]
@@ -63,4 +70,9 @@ churns = [
     ("cuts and rises during rebuilds", 200_000, partial(churn, ["cut", "rise", "price"], 10)),
 ]
 
-check_growth(rollouts + churns)
+outages = [
+    ("an outage with good links", 300_000, partial(outage, ["price"], GOOD_LINKS)),
+    ("an outage with bad links", 100_000, partial(outage, ["cut", "rise", "price"], [])),
+]
+
+check_growth(rollouts + churns + outages)
