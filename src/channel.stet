@@ -18,7 +18,7 @@ pub type Channel {
 }
   // The sender still holds every message that hasn't been delivered.
   claim @sender.acknowledged <= @receiver.delivered <= @sent.size
-  claim @sender.pending == @sent[@sender.acknowledged..]
+  claim @sender.pending.items() == @sent[@sender.acknowledged..]
   claim every number, message in @receiver.early { is_genuine(number, message, @sent) }
   claim every _, packet in @in_flight {
     match packet {

@@ -30,7 +30,7 @@ test "an early frame that's lost in a crash is still pending" {
   channel.crash_receiver()
   expect channel.carry_frame(0) == [nth(0)]
   channel.carry_acknowledgment()
-  expect channel.sender.pending == [nth(1)]
+  expect channel.sender.pending == Deque.of([nth(1)])
   expect channel.carry_frame(0) == [nth(1)]
 }
 
@@ -59,5 +59,5 @@ test "after any faults, one clean retry delivers the rest, in order" (steps: Lis
   for position in 0..channel.sender.pending.size { delivered += channel.carry_frame(position) }
   channel.carry_acknowledgment()
   expect delivered == numbered(sent)
-  expect channel.sender.pending == []
+  expect channel.sender.pending.is_empty()
 }

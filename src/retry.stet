@@ -6,13 +6,16 @@ import ./messages { Stamped }
 pub data Frame { number: Size, message: Stamped }
 
 // All of this survives a crash.
-pub type Sender { pub readonly acknowledged: Size = 0, pub readonly pending: List<Stamped> = [] }
+pub type Sender {
+  pub readonly acknowledged: Size = 0,
+  pub readonly pending: Deque<Stamped> = Deque(),
+}
 
 pub fn Sender.new() -> Sender { Sender {} }
 
 // Returns the message's position among the pending ones.
 pub fn Sender.push(edit self, message: Stamped) -> Size {
-  @pending.push(message)
+  @pending.push_back(message)
   @pending.size - 1
 }
 
@@ -23,7 +26,7 @@ pub fn Sender.frame(self, position: Size) -> Frame {
 // The receiver has passed on the first `count` messages. That may be old news.
 pub fn Sender.acknowledge(edit self, count: Size) {
   if count <= @acknowledged { return }
-  @pending.remove_range(0, count - @acknowledged)
+  for _ in @acknowledged..count { @pending.remove(0) }
   @acknowledged = count
 }
 
