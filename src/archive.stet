@@ -1,23 +1,37 @@
 // The network that each build is held to, kept site by site so that a little of it can be looked up
 // without working out the rest. A build has the links that were there at its tick. Each follows its
 // rises, until some other change to it takes both of its ends out of that build.
-import graph
 import ./changes { Change }
 import ./forest { forest_of }
+import ./forest_proofs { no_way_out, settles_ties }
 import ./messages { Epoch }
-import ./network { Link, Network, Price, Site, link_between }
+import ./network { Link, Network, Price, Site, comes_before, link_between }
 
 // A change other than a rise to the link to `other`, and the price that it had, if it was there.
 data Revision { tick: Epoch, other: Site, was: Price? }
 
 // One site's links.
 type Record { prices: Map<Site, Price> = Map(), revisions: List<Revision> = [] }
+  claim every later, revision in @revisions {
+    every earlier in 0..later { @revisions[earlier].tick <= revision.tick }
+  }
 
 pub type Archive { records: List<Record> }
 
 spec fn Record.price_in(self, epoch: Epoch, other: Site) -> Price? {
-  next = @revisions.first_where(revision => revision.tick > epoch and revision.other == other)
-  if next is some(revision) { revision.was } else { @prices.get(other) }
+  price_before(@revisions, epoch, other, @prices.get(other))
+}
+
+// The link's price just before the first revision to it after `epoch`, or else its price `now`.
+spec fn price_before(revisions: [Revision], epoch: Epoch, other: Site, now: Price?) -> Price? {
+  claim if every revision in revisions { revision.tick <= epoch } { result == now }
+
+  first = revisions.first() else return now
+  if first.tick > epoch and first.other == other {
+    first.was
+  } else {
+    price_before(revisions[1..], epoch, other, now)
+  }
 }
 
 spec fn Archive.lists(self, link: Link, epoch: Epoch, site: Site, other: Site) -> Bool {
@@ -69,8 +83,14 @@ fn Record.remember(edit self, tick: Epoch, other: Site) {
 }
 
 fn Record.prices_in(self, epoch: Epoch) -> Map<Site, Price> {
+  claim every other: Site { result.get(other) == @price_in(epoch, other) }
+
   var prices = copy @prices
-  for revision in reverse @revisions {
+  for at, revision in reverse @revisions {
+    invariant every other: Site {
+      prices.get(other) == price_before(@revisions[at..], epoch, other, @prices.get(other))
+    }
+
     if revision.tick <= epoch { break }
     if revision.was is some(price) {
       prices[revision.other] = price
@@ -82,10 +102,6 @@ fn Record.prices_in(self, epoch: Epoch) -> Map<Site, Price> {
   prices
 }
 
-fn Archive.links_at(self, site: Site, epoch: Epoch) -> List<Link> {
-  @records[site].prices_in(epoch).map((other, price) => link_between(site, other, price))
-}
-
 // Whether the link is in this build's cheapest forest, which it is unless cheaper links make a way
 // around it. The search starts at the end that chose it. A right choice is the cheapest way out of
 // that end's fragment, so the search stays inside it, and a fragment chooses just once.
@@ -94,10 +110,52 @@ pub fn Archive.is_in_forest(self, link: Link, epoch: Epoch, chooser: Site) -> Bo
     if result and @shows(map, epoch) { forest_of(map.links).has(link) }
   }
 
-  if not @links_at(chooser, epoch).has(link) { return false }
-  reached = graph.reachable([chooser], site => {
-    @links_at(site, epoch).filter(own => own.is_cheaper_than(link)).map(own => own.other_end(site))
-  })
+  far_end = link.other_end(chooser)
+  if @records[chooser].prices_in(epoch).get(far_end) != link.price { return false }
+  reached = @reach(chooser, epoch, link)
+  prove every map: Network {
+    if not reached.has(far_end) and @shows(map, epoch) { forest_of(map.links).has(link) }
+  } by {
+    settles_ties(map, link)
+    no_way_out(reached, map.links.filter(other => comes_before(other, link)), link)
+  }
 
-  not reached.has(link.other_end(chooser))
+  not reached.has(far_end)
+}
+
+// The sites that this build's links connect to `start`, using only those cheaper than `limit`.
+fn Archive.reach(self, start: Site, epoch: Epoch, limit: Link) -> Set<Site> {
+  claim result.has(start)
+  claim every a in result {
+    every b: Site { not @is_step(a, b, epoch, limit) or result.has(b) }
+  }
+
+  var sites = Set<Site>.of([start]), unvisited: List<Site> = [start]
+  while unvisited.pop() is some(site) {
+    invariant every a in sites {
+      unvisited.has(a) or every b: Site { not @is_step(a, b, epoch, limit) or sites.has(b) }
+    }
+
+    prices = @records[site].prices_in(epoch)
+    for other, price in prices {
+      invariant every a in sites {
+        unvisited.has(a) or every b: Site {
+          not @is_step(a, b, epoch, limit) or sites.has(b) or (a == site and _rest.has(b))
+        }
+      }
+
+      if link_between(site, other, price).is_cheaper_than(limit) and sites.add(other) {
+        unvisited.push(other)
+      }
+    }
+  }
+
+  sites
+}
+
+spec fn Archive.is_step(self, a: Site, b: Site, epoch: Epoch, limit: Link) -> Bool {
+  a < @records.size
+    and a != b
+    and @records[a].price_in(epoch, b) is some(price)
+    and comes_before(Link { price, low: min(a, b), high: max(a, b) }, limit)
 }

@@ -1,7 +1,7 @@
 // Why `forest_of` is the right answer: it connects all that can be connected, has no cycle, and
 // costs no more than any other choice of links.
 import ./forest { forest_of, part_of, spans }
-import ./network { Link, Network, comes_before, in_order }
+import ./network { Link, Network, Site, comes_before, in_order }
 
 // Whether `others` connects the ends of each of these links.
 pub spec fn spans_all(others: [Link], links: [Link]) -> Bool {
@@ -46,6 +46,53 @@ pub proof fn settles_ties(map: Network, link: Link) {
     == not spans(map.links.filter(other => comes_before(other, link)), link)
 
   kept_if_needed(map.links, link)
+}
+
+// None of these links leaves the set of sites.
+pub spec fn is_closed(sites: Set<Site>, links: [Link]) -> Bool {
+  every link in links { sites.has(link.low) == sites.has(link.high) }
+}
+
+// If no link leaves a set of sites, no route does.
+pub proof fn no_way_out(sites: Set<Site>, links: [Link], link: Link) {
+  require is_closed(sites, links)
+  claim if spans(links, link) { sites.has(link.low) == sites.has(link.high) }
+
+  stays_inside(sites, links, link.low)
+  stays_inside(sites, links, link.high)
+}
+
+proof fn stays_inside(sites: Set<Site>, links: [Link], site: Site) {
+  require is_closed(sites, links)
+  claim sites.has(part_of(links, site)) == sites.has(site)
+
+  if links.last() is some(last) {
+    before = links[..links.size - 1]
+    stays_inside(sites, before, site)
+    stays_inside(sites, before, last.low)
+    stays_inside(sites, before, last.high)
+  }
+}
+
+// A link makes no cycle if the rest have none, and don't connect its ends.
+pub proof fn adds_no_cycle(links: [Link], added: Link) {
+  spec rest = links.filter(link => link != added)
+
+  require has_no_cycle(rest), not spans(rest, added)
+
+  claim has_no_cycle(links)
+
+  prove every link in rest { forest_of(rest).has(link) } by {
+    if not forest_of(rest).has(link) {
+      others = rest.filter(other => other != link)
+      connects_each_part(rest)
+      spans_itself(others)
+      covered(forest_of(rest), others, link.low)
+      covered(forest_of(rest), others, link.high)
+    }
+  }
+
+  never_has_a_cycle(rest + [added], links)
 }
 
 proof fn settled(links: [Link], site: Int) {

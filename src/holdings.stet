@@ -1,7 +1,7 @@
 // The links that are chosen and not given up, and the check that those of one build never form a
 // cycle. It doesn't look at prices, so no rise can weaken it.
 import ./forest { spans }
-import ./forest_proofs { has_no_cycle }
+import ./forest_proofs { adds_no_cycle, has_no_cycle, is_closed, no_way_out }
 import ./messages { Epoch }
 import ./network { Link, Site }
 
@@ -11,7 +11,12 @@ pub type Holdings {
 }
   claim @epochs.size == @neighbors.size
   claim every a: Site {
-    every b: Site { @build_of(a, b) == @build_of(b, a) }
+    every b: Site {
+      @build_of(a, b) == @build_of(b, a)
+        and if @build_of(a, b) is some(build) {
+          b < @epochs.size and build <= max(@epochs[a], @epochs[b])
+        }
+    }
   }
 
   // The links that are held in one build never form a cycle.
@@ -58,7 +63,6 @@ pub fn Holdings.choose(edit self, site: Site, link: Link, epoch: Epoch) {
   claim every a: Site {
     every b: Site {
       if (old self).build_of(a, b) is some(build)
-          and (min(a, b), max(a, b)) != (link.low, link.high)
           and (build >= epoch or (a != site and b != site)) {
         @build_of(a, b) == build
       }
@@ -74,9 +78,27 @@ pub fn Holdings.choose(edit self, site: Site, link: Link, epoch: Epoch) {
 
   if max(@epochs[link.low], @epochs[link.high]) > epoch { return }
   if @neighbors[link.low].get(link.high) == epoch { return }
+  @hold(link, epoch)
+}
+
+fn Holdings.hold(edit self, link: Link, epoch: Epoch) {
+  require epoch <= max(@epochs[link.low], @epochs[link.high])
+
   if @has_route(link, epoch) { panic("the links chosen in one build form a cycle") }
   @neighbors[link.low][link.high] = epoch
   @neighbors[link.high][link.low] = epoch
+  prove every build: Epoch {
+    every links: List<Link> {
+      if @holds_all(links, build) and have_own_ends(links) { has_no_cycle(links) }
+    }
+  } by {
+    if links.first_where(own => own.low == link.low and own.high == link.high) is some(added) {
+      prove (old self).holds_all(links.filter(other => other != added), epoch)
+      adds_no_cycle(links, added)
+    } else {
+      prove (old self).holds_all(links, build)
+    }
+  }
 }
 
 pub fn Holdings.release(edit self, site: Site, other: Site) {
@@ -106,6 +128,14 @@ fn Holdings.has_route(self, link: Link, epoch: Epoch) -> Bool {
   var limit = 4
   loop {
     if (@tree_of(link.low, epoch, limit) else @tree_of(link.high, epoch, limit)) is some(sites) {
+      prove every links: List<Link> {
+        if @holds_all(links, epoch) and spans(links, link) {
+          sites.has(link.low) == sites.has(link.high)
+        }
+      } by {
+        no_way_out(sites, links, link)
+      }
+
       return sites.has(link.low) and sites.has(link.high)
     }
 
@@ -115,11 +145,28 @@ fn Holdings.has_route(self, link: Link, epoch: Epoch) -> Bool {
 
 // The sites that this build's links connect to `start`, unless they hold more than `limit` links.
 fn Holdings.tree_of(self, start: Site, epoch: Epoch, limit: Int) -> Set<Site>? {
+  claim if result is some(tree) {
+    tree.has(start) and every links: List<Link> {
+      if @holds_all(links, epoch) { is_closed(tree, links) }
+    }
+  }
+
   var sites = Set<Site>.of([start]), unvisited: List<Site> = [start], link_count = 0
   while unvisited.pop() is some(site) {
-    link_count += @neighbors[site].size
+    invariant every a in sites {
+      unvisited.has(a) or every b: Site { @build_of(a, b) != epoch or sites.has(b) }
+    }
+
+    own = @neighbors[site]
+    link_count += own.size
     if link_count > limit { return none }
-    for other, build in @neighbors[site] {
+    for other, build in own {
+      invariant every a in sites {
+        unvisited.has(a) or every b: Site {
+          @build_of(a, b) != epoch or sites.has(b) or (a == site and _rest.has(b))
+        }
+      }
+
       if build == epoch and sites.add(other) { unvisited.push(other) }
     }
   }

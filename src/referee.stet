@@ -93,6 +93,15 @@ pub fn Referee.revise(edit self, map: Network, now: Epoch) {
       }
     }
 
+    invariant every other, terms in @past {
+      every later, term in terms {
+        term.from < term.until
+          and term.until
+            <= (if _rest.has(other) or since.has(other) { @since.get(other) else now } else { now })
+          and every earlier in 0..later { terms[earlier].until <= term.from }
+      }
+    }
+
     if not since.has(link) {
       @past.get_or_insert(link, []).push(Term { from, until: now })
     }

@@ -171,11 +171,23 @@ pub fn Transport.rewire(edit self, map: Network, severed: [Link]) {
 
   // The lanes of links that were cut earlier pile up, so only those in use are visited.
   for _, id in @first_lanes {
+    invariant every at, lane in @lanes {
+      lane.is_cut()
+        or any ends, first in @first_lanes { _rest.has(ends) and (at == first or at == first + 1) }
+    }
+
     @lanes[id].edge = none
     @lanes[id + 1].edge = none
   }
 
   for link in severed { @first_lanes.swap_remove(link.ends()) }
+  prove every id, lane in old @lanes { not (lane.is_cut() and is_listed(@first_lanes, id)) }
+  prove every link in severed {
+    if (old @first_lanes).get(link.ends()) is some(id) {
+      not is_listed(@first_lanes, id) and not is_listed(@first_lanes, id + 1)
+    }
+  }
+
   @outgoing = wire(map, edit @lanes, edit @first_lanes)
   @links = proof_only(map.links)
 }
@@ -214,6 +226,14 @@ fn wire(
 
     invariant every lane in 0..old lanes.size {
       lanes[lane].is_cut() or is_listed(old first_lanes, lane)
+    }
+
+    invariant every other, lane in lanes {
+      lane.is_cut() or any _, first in first_lanes {
+        (other == first or other == first + 1)
+          and not lanes[first].is_cut()
+          and not lanes[first + 1].is_cut()
+      }
     }
 
     id = first_lanes.get_or_insert(link.ends(), lanes.size)
