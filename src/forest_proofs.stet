@@ -59,7 +59,6 @@ pub proof fn no_way_out(sites: Set<Site>, links: [Link], link: Link) {
   claim if spans(links, link) { sites.has(link.low) == sites.has(link.high) }
 
   stays_inside(sites, links, link.low)
-  stays_inside(sites, links, link.high)
 }
 
 proof fn stays_inside(sites: Set<Site>, links: [Link], site: Site) {
