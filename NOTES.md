@@ -14,6 +14,7 @@
 8. Only a change can make a site's level fall, or make it give up a link that it has chosen.
 9. Raising a finished backbone's spare links, however many and by however much, or repeating any of its prices, costs no message and no drop. A link is spare if neither end has chosen it, or either has given it up.
 10. Every later rebuild uses the raised prices.
+11. A staged rollout with rises, a stream of prices, a link that keeps going and coming back, and many changes during one outage each take time roughly in proportion to the script's length. No check is weakened for that.
 
 ## Other rules
 - Every site starts at tick 0, or when it first recovers if it's down then.
