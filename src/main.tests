@@ -1,19 +1,10 @@
 // These tests run the real main on a simulated machine.
 import random
 import server/scenarios { CommandResult, run_command, write_file }
+import ./command { expect_printed, perfect_options, with_prices }
 import ./network { Link, Network }
 import ./rounds { model_growth }
 import ./samples { model_forest, nested_network, random_network }
-
-// Every packet takes one tick, so these runs can be worked out by hand.
-const perfect = "--loss 0 --duplicate 0 --delay 1"
-
-fn with_prices(text: Str, scene: fn()) {
-  scenarios.run(main, autostart: false, () => {
-    write_file("prices", text)
-    scene()
-  })
-}
 
 test "prints the merges, each part's links and the total cost" with scenarios {
   expected = """
@@ -34,7 +25,7 @@ test "prints the merges, each part's links and the total cost" with scenarios {
     """
 
   with_prices("10 2 3\n10 30 4\n30 2 8\n9\n", () => {
-    expect run_command("prices {perfect}") == CommandResult { stdout: expected }
+    expect run_command("prices {perfect_options}") == CommandResult { stdout: expected }
   })
 }
 
@@ -96,150 +87,6 @@ test "the example's changes come to what README.md shows" with scenarios {
     write_file("changes", example_changes)
     expect run_command("prices changes").stdout.contains(expected)
   })
-}
-
-test "a site that's down from the start catches up when it recovers" with scenarios {
-  expected = """
-    tick 0: site 1 crashes
-    tick 100: site 1 recovers
-    tick 100: merge over 1-2: two level 0 fragments become level 1 fragment 1-2
-
-    tree of sites 1 2, finished at tick 103
-      link 1-2, price 3
-      cost 3
-
-    total cost 3
-    messages 6, early questions 0, retries 1, packets lost 1, duplicated 0
-
-    """
-
-  with_prices("1 2 3", () => {
-    write_file("script", "0 crash 1\n100 recover 1")
-    expect run_command("prices script {perfect}") == CommandResult { stdout: expected }
-  })
-}
-
-test "a site that keeps crashing is reached by retries while it's up" with scenarios {
-  // It's up for 20 ticks in every 25, and a sender tries again every 21.
-  var lines = "0 crash 1\n"
-  for round in 0..100 {
-    lines.add("{25 * round + 15} recover 1\n{25 * round + 35} crash 1\n")
-  }
-
-  with_prices("1 2 3", () => {
-    write_file("script", lines)
-    result = run_command("prices script --loss 0 --duplicate 0 --delay 10")
-    expect result.exit_code == 0 and result.stdout.contains("\ntotal cost 3\n")
-  })
-}
-
-test "a site that never recovers leaves its part unfinished" with scenarios {
-  expected = """
-    tick 0: site 1 crashes
-    tick 1: merge over 3-4: two level 0 fragments become level 1 fragment 3-4
-
-    unfinished part of sites 1 2, with site 1 down
-      link 1-2, price 3
-      cost so far 3
-
-    tree of sites 3 4, finished at tick 3
-      link 3-4, price 5
-      cost 5
-
-    unfinished, with a cost so far of 8
-    messages 7, early questions 0, retries 0, packets lost 1, duplicated 0
-
-    """
-
-  with_prices("1 2 3\n3 4 5", () => {
-    write_file("script", "0 crash 1")
-    expect run_command("prices script {perfect}")
-      == CommandResult { exit_code: 1, stdout: expected }
-  })
-}
-
-// Over perfect links, site 2 finishes at tick 4, and the other two hear from it at tick 5.
-const chain = "1 2 3\n2 3 4"
-
-test "a part is unfinished while one site hasn't heard, though the rest have" with scenarios {
-  expected = """
-    tick 1: merge over 1-2: two level 0 fragments become level 1 fragment 1-2
-    tick 2: join over 2-3: site 3's level 0 fragment joins level 1 fragment 1-2
-    tick 5: site 3 crashes
-
-    unfinished part of sites 1 2 3, with site 3 down
-      link 1-2, price 3
-      link 2-3, price 4
-      cost so far 7
-
-    unfinished, with a cost so far of 7
-    messages 12, early questions 1, retries 0, packets lost 3, duplicated 0
-
-    """
-
-  with_prices(chain, () => {
-    write_file("script", "5 crash 3")
-    expect run_command("prices script {perfect}")
-      == CommandResult { exit_code: 1, stdout: expected }
-
-    // Site 2 tries every three ticks from tick 4, so one try lands just as site 3 recovers.
-    write_file("script", "5 crash 3\n50 recover 3")
-    result = run_command("prices script {perfect}")
-    expect result.exit_code == 0
-    expect result.stdout.contains("\ntree of sites 1 2 3, finished at tick 50\n")
-  })
-}
-
-test "a site that goes down for good after it finished leaves a finished tree" with scenarios {
-  expected = """
-    tick 1: merge over 1-2: two level 0 fragments become level 1 fragment 1-2
-    tick 2: join over 2-3: site 3's level 0 fragment joins level 1 fragment 1-2
-    tick 5: site 2 crashes
-    tick 20: site 1 crashes
-    tick 30: site 1 recovers
-
-    tree of sites 1 2 3, finished at tick 5
-      link 1-2, price 3
-      link 2-3, price 4
-      cost 7
-
-    total cost 7
-    messages 12, early questions 1, retries 0, packets lost 2, duplicated 0
-
-    """
-
-  with_prices(chain, () => {
-    // Site 1's later outage mustn't move the tick at which it finished.
-    write_file("script", "5 crash 2\n20 crash 1\n30 recover 1")
-    expect run_command("prices script {perfect}") == CommandResult { stdout: expected }
-  })
-}
-
-test "a finished site that goes down holds up its part if its last word is lost" with scenarios {
-  map = prices.parse(chain)
-  var exit_codes = Set<Int>()
-  with_prices(
-    chain,
-    () => for seed in 0..8 {
-      conditions = Conditions { loss: 30, duplication: 0, max_delay: 1, seed }
-      tick = simulation.run(map, [], conditions).finished_at[1] else panic("nothing crashed")
-      crash = "{tick + 1} crash 2"
-      times = simulation.run(map, script.parse(crash, map), conditions).finished_at
-      expect times[1] == tick
-
-      write_file("script", crash)
-      result = run_command("prices script --loss 30 --duplicate 0 --delay 1 --seed {seed}")
-      _ = exit_codes.add(result.exit_code)
-      if times.has(none) {
-        expect result.exit_code == 1 and not result.stdout.contains("total cost")
-        expect result.stdout.contains("\nunfinished part of sites 1 2 3, with site 2 down\n")
-      } else {
-        expect result.exit_code == 0 and result.stdout.contains("\ntotal cost 7\n")
-      }
-    },
-  )
-
-  expect exit_codes.size == 2  // The seeds reach both endings.
 }
 
 // Numbers such as 7 and 14 would be out of order if they were compared as text.
@@ -339,96 +186,6 @@ test "wrong input is refused" with scenarios {
   })
 }
 
-fn expect_printed(price_lines: Str, script_lines: Str, expected: Str, exit_code: u8 = 0) {
-  with_prices(price_lines, () => {
-    write_file("script", script_lines)
-    expect run_command("prices script {perfect}") == CommandResult { exit_code, stdout: expected }
-  })
-}
-
-test "a site that retires at tick 0 is built around" with scenarios {
-  expected = """
-    tick 0: site 2 retires
-    tick 1: merge over 1-3: two level 0 fragments become level 1 fragment 1-3
-    tick 2: join over 3-4: site 4's level 0 fragment joins level 1 fragment 1-3
-
-    tree of sites 1 3 4, finished at tick 5
-      link 1-3, price 3
-      link 3-4, price 4
-      cost 7
-
-    retired site 2
-
-    against the price list's backbone, cost 7
-      remove 1-2, price 1
-      remove 2-3, price 2
-      add 1-3, price 3
-
-    total cost 7
-    messages 12, early questions 1, retries 0, packets lost 0, duplicated 0
-
-    """
-
-  expect_printed("1 2 1\n2 3 2\n1 3 3\n3 4 4", "0 retire 2", expected)
-}
-
-test "the difference lists removals, additions and new prices" with scenarios {
-  expected = """
-    tick 0: link 1-2 goes from price 3 to 5
-    tick 0: link 3-4 is cut
-    tick 0: link 2-4 is added, price 1
-    tick 1: merge over 2-4: two level 0 fragments become level 1 fragment 2-4
-    tick 2: join over 1-2: site 1's level 0 fragment joins level 1 fragment 2-4
-    tick 2: join over 2-3: site 3's level 0 fragment joins level 1 fragment 2-4
-
-    tree of sites 1 2 3 4, finished at tick 6
-      link 2-4, price 1
-      link 2-3, price 2
-      link 1-2, price 5
-      cost 8
-
-    against the price list's backbone, cost 9
-      remove 3-4, price 4
-      add 2-4, price 1
-      keep 1-2, price 3 to 5
-
-    total cost 8
-    messages 18, early questions 1, retries 0, packets lost 0, duplicated 0
-
-    """
-
-  expect_printed("1 2 3\n2 3 2\n1 3 5\n3 4 4", "0 price 2 1 5\n0 cut 4 3\n0 link 4 2 1", expected)
-}
-
-test "a retirement drops its links, and leaves other parts alone" with scenarios {
-  expected = """
-    tick 1: merge over 1-2: two level 0 fragments become level 1 fragment 1-2
-    tick 1: merge over 8-9: two level 0 fragments become level 1 fragment 8-9
-    tick 40: site 5 retires
-    tick 50: site 2 crashes
-    tick 60: site 2 retires
-    tick 60: drop 1-2
-
-    tree of site 1, finished at tick 60
-      cost 0
-
-    tree of sites 8 9, finished at tick 3
-      link 8-9, price 4
-      cost 4
-
-    retired sites 2 5
-
-    against the price list's backbone, cost 7
-      remove 1-2, price 3
-
-    total cost 4
-    messages 12, early questions 0, retries 0, packets lost 0, duplicated 0
-
-    """
-
-  expect_printed("1 2 3\n8 9 4\n5", "60 retire 2\n50 crash 2\n40 retire 5", expected)
-}
-
 test "a site that's down hears of a cut when it recovers" with scenarios {
   expected = """
     tick 1: merge over 1-2: two level 0 fragments become level 1 fragment 1-2
@@ -469,41 +226,6 @@ test "finished sites are unfinished again if they're linked while down" with sce
     """
 
   expect_printed("1\n2", "5 crash 1\n5 crash 2\n9 link 1 2 4", expected, exit_code: 1)
-}
-
-test "drops, retired sites and each group of the difference go by number" with scenarios {
-  drops = "site 9 retires\ntick 900: drop 2-9\ntick 900: drop 9-10\ntick 900: drop 9-11\n"
-  blocks = """
-
-    retired sites 9 12
-
-    against the price list's backbone, cost 15
-      remove 2-9, price 3
-      remove 9-10, price 2
-      remove 9-11, price 1
-      add 2-10, price 8
-      add 10-11, price 7
-      keep 1-2, price 5 to 6
-      keep 2-3, price 4 to 0
-
-    total cost 21
-    """
-
-  with_prices("2 9 3\n9 10 2\n9 11 1\n2 10 8\n10 11 7\n1 2 5\n2 3 4\n12", () => {
-    write_file("script", "1 retire 12\n900 retire 9\n900 cut 2 3\n901 link 3 2 0\n902 price 1 2 6")
-    printed = run_command("prices script {perfect}").stdout
-    expect printed.contains(drops) and printed.contains(blocks)
-  })
-}
-
-test "a repeated price is a change, and leaves the difference's heading alone" with scenarios {
-  with_prices("1 2 3", () => {
-    write_file("script", "50 price 1 2 3")
-    printed = run_command("prices script {perfect}").stdout
-    expect printed.contains("tick 50: link 1-2 goes from price 3 to 3\n\n")
-    expect printed.contains("\ntree of sites 1 2, finished at tick 50\n")
-    expect printed.contains("\n\nagainst the price list's backbone, cost 3\n\ntotal cost 3\n")
-  })
 }
 
 test "a spare link's rise costs no message, and its ends finish again" with scenarios {
