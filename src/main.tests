@@ -186,48 +186,6 @@ test "wrong input is refused" with scenarios {
   })
 }
 
-test "a site that's down hears of a cut when it recovers" with scenarios {
-  expected = """
-    tick 1: merge over 1-2: two level 0 fragments become level 1 fragment 1-2
-    tick 40: site 2 crashes
-    tick 50: link 1-2 is cut
-    tick 50: drop 1-2
-    tick 70: site 2 recovers
-
-    tree of site 1, finished at tick 50
-      cost 0
-
-    tree of site 2, finished at tick 70
-      cost 0
-
-    against the price list's backbone, cost 3
-      remove 1-2, price 3
-
-    total cost 0
-    messages 6, early questions 0, retries 0, packets lost 0, duplicated 0
-
-    """
-
-  expect_printed("1 2 3", "40 crash 2\n50 cut 2 1\n70 recover 2", expected)
-}
-
-test "finished sites are unfinished again if they're linked while down" with scenarios {
-  expected = """
-    tick 5: site 1 crashes
-    tick 5: site 2 crashes
-    tick 9: link 1-2 is added, price 4
-
-    unfinished part of sites 1 2, with sites 1 2 down
-      cost so far 0
-
-    unfinished, with a cost so far of 0
-    messages 0, early questions 0, retries 0, packets lost 0, duplicated 0
-
-    """
-
-  expect_printed("1\n2", "5 crash 1\n5 crash 2\n9 link 1 2 4", expected, exit_code: 1)
-}
-
 test "a spare link's rise costs no message, and its ends finish again" with scenarios {
   expected = """
     tick 1: merge over 1-2: two level 0 fragments become level 1 fragment 1-2
@@ -583,62 +541,6 @@ test "rises during a staged rollout cause no drop" with scenarios {
   expect_printed(
     "0 1 10\n1 2 20\n2 3 30",
     "0 crash 2\n200 recover 2\n150 price 1 2 21\n0 crash 3\n300 recover 3\n250 price 2 3 31",
-    expected,
-  )
-}
-
-test "a link can go and come back again and again" with scenarios {
-  expected = """
-    tick 1: merge over 1-2: two level 0 fragments become level 1 fragment 1-2
-    tick 1000: link 1-2 is cut
-    tick 1000: drop 1-2
-    tick 2000: link 1-2 is added, price 1
-    tick 2001: merge over 1-2: two level 0 fragments become level 1 fragment 1-2
-    tick 3000: link 1-2 is cut
-    tick 3000: drop 1-2
-    tick 4000: link 1-2 is added, price 1
-    tick 4001: merge over 1-2: two level 0 fragments become level 1 fragment 1-2
-
-    tree of sites 1 2, finished at tick 4003
-      link 1-2, price 1
-      cost 1
-
-    against the price list's backbone, cost 1
-
-    total cost 1
-    messages 18, early questions 0, retries 0, packets lost 0, duplicated 0
-
-    """
-
-  expect_printed("1 2 1", "1000 cut 1 2\n2000 link 1 2 1\n3000 cut 1 2\n4000 link 1 2 1", expected)
-}
-
-test "a site that was down for many changes joins the last one's build" with scenarios {
-  expected = """
-    tick 1: merge over 3-4: two level 0 fragments become level 1 fragment 3-4
-    tick 50: site 4 crashes
-    tick 1000: link 3-4 goes from price 4 to 5
-    tick 1000: drop 3-4
-    tick 2000: link 3-4 goes from price 5 to 4
-    tick 3000: link 3-4 goes from price 4 to 5
-    tick 4000: link 3-4 goes from price 5 to 4
-    tick 5000: site 4 recovers
-    tick 5001: merge over 3-4: two level 0 fragments become level 1 fragment 3-4
-
-    tree of sites 3 4, finished at tick 5003
-      link 3-4, price 4
-      cost 4
-
-    against the price list's backbone, cost 4
-
-    total cost 4
-    messages 15, early questions 0, retries 4, packets lost 4, duplicated 0
-
-    """
-
-  expect_printed(
-    "3 4 4",
-    "50 crash 4\n1000 price 3 4 5\n2000 price 3 4 4\n3000 price 3 4 5\n4000 price 3 4 4\n5000 recover 4",
     expected,
   )
 }

@@ -1,61 +1,15 @@
 // What an operator sees when the network changes.
 import random
-import ./network { Ends, Link, Network }
+import server/scenarios
+import ./command { expect_printed }
+import ./network { Network }
 import ./prices
-import ./report
-import ./samples { Story, model_forest, random_network, random_script }
+import ./replay { expect_sound_history, printed }
+import ./samples {
+  Story, kite, kite_prices, model_forest, perfect, random_conditions, random_network, random_script,
+}
 import ./script
-import ./simulation { Milestone, Outcome }
-import ./transport { Conditions }
-
-const perfect = Conditions { loss: 0, duplication: 0, max_delay: 1, seed: 1 }
-
-fn random_conditions(edit rng: random.Rng) -> Conditions {
-  Conditions {
-    loss: rng.below(50),
-    duplication: 10,
-    max_delay: rng.between(1, 12),
-    seed: rng.below(1000),
-  }
-}
-
-// Replays the history. Standing links never form a cycle, and end up as each finished part's tree.
-fn expect_sound_history(outcome: Outcome) {
-  var standing = Map<Ends, Link>(), has_changed = false
-  for at, entry in outcome.history {
-    match entry.milestone {
-      :merge(link, _) | :join(link, _, _, _) => {
-        expect not standing.has(link.ends())
-        standing[link.ends()] = link
-        expect model_forest(outcome.parts.size, standing.values()).size == standing.size
-      }
-      :drop(ends) => expect has_changed and standing.swap_remove(ends) is not none
-      :change(change) => {
-        has_changed = true
-        for turn, link in change.severed().filter(gone => standing.has(gone.ends())) {
-          expect outcome.history[at + 1 + turn].milestone == Milestone.drop(link.ends())
-        }
-      }
-      :crash(_) | :recovery(_) => {}
-    }
-  }
-
-  var unfinished = Set<Int>()
-  for site, part in outcome.parts {
-    if outcome.finished_at[site] is none { unfinished.add(part) }
-  }
-
-  for link in standing.values() + outcome.links {
-    if unfinished.has(outcome.parts[link.low]) { continue }
-    expect standing.get(link.ends()) == link and outcome.links.has(link)
-  }
-}
-
-fn printed(map: Network, lines: Str, conditions: Conditions) -> Text {
-  outcome = simulation.run(map, script.parse(lines, map), conditions)
-  expect_sound_history(outcome)
-  report.describe(map, outcome)
-}
+import ./simulation
 
 test "standing links never form a cycle, and end up as the tree" (seed: Int) {
   var rng = random.new(seed)
@@ -65,8 +19,6 @@ test "standing links never form a cycle, and end up as the tree" (seed: Int) {
     expect_sound_history(simulation.run(map, story.incidents, random_conditions(edit rng)))
   }
 }
-
-fn kite() -> Network { prices.parse("1 2 1\n2 3 2\n1 3 3\n3 4 4") }
 
 test "the sites build around a dead one, whenever it's retired" {
   ending = """
@@ -144,7 +96,7 @@ fn message_count(map: Network, lines: Str) -> Int {
 
 test "a part that no change touches sends no extra message" {
   lines = "{each(1, 3, 100)} price 8 9 5"
-  both = prices.parse("1 2 1\n2 3 2\n1 3 3\n3 4 4\n8 9 4")
+  both = prices.parse("{kite_prices}\n8 9 4")
   expect message_count(both, lines)
     == message_count(kite(), "") + message_count(prices.parse("8 9 4"), lines)
 }
@@ -198,137 +150,100 @@ test "a change may come as late as a script can say" {
   expect printed(kite(), "9223372036854775807 cut 1 2", perfect).contains("\ntotal cost 9\n")
 }
 
-// The merges, joins and drops, by their links' ends.
-fn building_work(outcome: Outcome) -> List<(i128, Ends)> {
-  outcome.history.filter_map(entry => match entry.milestone {
-    :merge(link, _) | :join(link, _, _, _) => some((entry.time, link.ends()))
-    :drop(ends) => some((entry.time, ends))
-    :crash(_) | :recovery(_) | :change(_) => none
-  })
+test "a site that's down hears of a cut when it recovers" with scenarios {
+  expected = """
+    tick 1: merge over 1-2: two level 0 fragments become level 1 fragment 1-2
+    tick 40: site 2 crashes
+    tick 50: link 1-2 is cut
+    tick 50: drop 1-2
+    tick 70: site 2 recovers
+
+    tree of site 1, finished at tick 50
+      cost 0
+
+    tree of site 2, finished at tick 70
+      cost 0
+
+    against the price list's backbone, cost 3
+      remove 1-2, price 3
+
+    total cost 0
+    messages 6, early questions 0, retries 0, packets lost 0, duplicated 0
+
+    """
+
+  expect_printed("1 2 3", "40 crash 2\n50 cut 2 1\n70 recover 2", expected)
 }
 
-// Raises or repeats the price of each link outside the cheapest forest twice, within 200 ticks of
-// `start`. Returns the script's lines, and the network that they leave.
-fn raise_spares(edit rng: random.Rng, map: Network, start: Int) -> (Text, Network) {
-  backbone = model_forest(map.site_count(), map.links)
-  var lines = "", links = copy map.links
-  for edit link in links {
-    if backbone.has(link) { continue }
-    for round in 0..2 {
-      link.price += rng.below([2, 1000, 1 << 61][rng.below(3)])
-      lines.add(
-        "{start + 100 * round + rng.below(100)} price {link.low} {link.high} {link.price}\n"
-      )
-    }
-  }
+test "finished sites are unfinished again if they're linked while down" with scenarios {
+  expected = """
+    tick 5: site 1 crashes
+    tick 5: site 2 crashes
+    tick 9: link 1-2 is added, price 4
 
-  (lines, Network(map.numbers, links))
+    unfinished part of sites 1 2, with sites 1 2 down
+      cost so far 0
+
+    unfinished, with a cost so far of 0
+    messages 0, early questions 0, retries 0, packets lost 0, duplicated 0
+
+    """
+
+  expect_printed("1\n2", "5 crash 1\n5 crash 2\n9 link 1 2 4", expected, exit_code: 1)
 }
 
-test "raising links outside the backbone costs nothing, during its build or after" (seed: Int) {
-  var rng = random.new(seed)
-  map = random_network(edit rng, 12)
-  conditions = random_conditions(edit rng)
-  for start in [1, 100_000] {
-    (rises, _) = raise_spares(edit rng, map, start)
-    outage = "{start + rng.below(100)} crash 0\n{start + 100 + rng.below(200)} recover 0\n"
-    usual = simulation.run(map, script.parse(outage, map), conditions)
-    raised = simulation.run(map, script.parse(rises + outage, map), conditions)
-    expect raised.is_finished() and raised.links == usual.links
-    expect raised.traffic == usual.traffic and building_work(raised) == building_work(usual)
-  }
+test "a link can go and come back again and again" with scenarios {
+  expected = """
+    tick 1: merge over 1-2: two level 0 fragments become level 1 fragment 1-2
+    tick 1000: link 1-2 is cut
+    tick 1000: drop 1-2
+    tick 2000: link 1-2 is added, price 1
+    tick 2001: merge over 1-2: two level 0 fragments become level 1 fragment 1-2
+    tick 3000: link 1-2 is cut
+    tick 3000: drop 1-2
+    tick 4000: link 1-2 is added, price 1
+    tick 4001: merge over 1-2: two level 0 fragments become level 1 fragment 1-2
+
+    tree of sites 1 2, finished at tick 4003
+      link 1-2, price 1
+      cost 1
+
+    against the price list's backbone, cost 1
+
+    total cost 1
+    messages 18, early questions 0, retries 0, packets lost 0, duplicated 0
+
+    """
+
+  expect_printed("1 2 1", "1000 cut 1 2\n2000 link 1 2 1\n3000 cut 1 2\n4000 link 1 2 1", expected)
 }
 
-// Repeats the price of each link, within 200 ticks of `start`.
-fn rate_sheet(edit rng: random.Rng, links: [Link], start: Int) -> Text {
-  links.map(link => "{start + rng.below(200)} price {link.low} {link.high} {link.price}\n").join("")
-}
+test "a site that was down for many changes joins the last one's build" with scenarios {
+  expected = """
+    tick 1: merge over 3-4: two level 0 fragments become level 1 fragment 3-4
+    tick 50: site 4 crashes
+    tick 1000: link 3-4 goes from price 4 to 5
+    tick 1000: drop 3-4
+    tick 2000: link 3-4 goes from price 5 to 4
+    tick 3000: link 3-4 goes from price 4 to 5
+    tick 4000: link 3-4 goes from price 5 to 4
+    tick 5000: site 4 recovers
+    tick 5001: merge over 3-4: two level 0 fragments become level 1 fragment 3-4
 
-test "a rate sheet that changes no price costs nothing, during a build or after" (seed: Int) {
-  var rng = random.new(seed)
-  map = random_network(edit rng, 12)
-  conditions = random_conditions(edit rng)
-  story = random_script(edit rng, map)
-  outage = "{rng.below(100)} crash 0\n{100 + rng.below(200)} recover 0\n"
-  for (lines, sheet) in [
-    (outage, rate_sheet(edit rng, map.links, 1)),
-    (story.text, rate_sheet(edit rng, story.links, 1_000_000)),
-  ] {
-    usual = simulation.run(map, script.parse(lines, map), conditions)
-    repeated = simulation.run(map, script.parse(sheet + lines, map), conditions)
-    expect repeated.links == usual.links and repeated.traffic == usual.traffic
-    expect building_work(repeated) == building_work(usual)
-  }
-}
+    tree of sites 3 4, finished at tick 5003
+      link 3-4, price 4
+      cost 4
 
-test "a later rebuild goes as if the raised prices had been listed" (seed: Int) {
-  var rng = random.new(seed)
-  map = random_network(edit rng, 12)
-  link = map.links.first() else return
-  (rises, dearer) = raise_spares(edit rng, map, 2000)
+    against the price list's backbone, cost 4
 
-  // The second is called for before the rises, but can't begin until after them.
-  (a, b) = (link.low, link.high)
-  for lines in [
-    "3000 cut {a} {b}\n",
-    "1000 crash {a}\n1000 crash {b}\n1000 cut {a} {b}\n3000 recover {a}\n3000 recover {b}\n",
-  ] {
-    listed = simulation.run(dearer, script.parse(lines, dearer), perfect)
-    raised = simulation.run(map, script.parse(rises + lines, map), perfect)
-    expect raised.links == listed.links
-    expect raised.history.filter(entry => entry.time >= 3000)
-      == listed.history.filter(entry => entry.time >= 3000)
-  }
-}
+    total cost 4
+    messages 15, early questions 0, retries 4, packets lost 4, duplicated 0
 
-// Two pairs, which 2-3 joins unless it gets dearer than 1-4.
-fn square() -> Network { prices.parse("1 2 1\n3 4 1\n2 3 5\n1 4 6") }
+    """
 
-test "a link that's priced out of the tree is left out, however far the build has got" {
-  var rng = random.new(1)
-  for tick in 0..=200 {
-    for conditions in [perfect, random_conditions(edit rng)] {
-      text = printed(square(), "{tick} price 2 3 9", conditions)
-      expect text.contains("\n  link 1-4, price 6\n  cost 8\n")
-    }
-  }
-}
-
-// Sites 2 and 3 report their link at tick 4, after any line for that tick, and choose it at tick 5.
-test "a rise during a build causes drops only if the build would go by the old price" {
-  expect not printed(square(), "{each(1..=4)} price 2 3 {each(5, 9)}", perfect).contains("drop")
-  expect not printed(square(), "5 price 2 3 5", perfect).contains("drop")
-  expect printed(square(), "5 price 2 3 9", perfect).contains("drop")
-}
-
-test "a site that was down from the start joins by its raised prices, with no rebuild" {
-  map = prices.parse("1 2 1\n1 3 2\n2 3 3")
-  text = printed(map, "0 crash 3\n100 price 1 3 9\n{each(100, 150)} recover 3", perfect)
-  expect text.contains("\ntotal cost 4\n") and not text.contains("drop")
-}
-
-test "a link that just one end has chosen isn't spare" {
-  text = printed(kite(), "0 crash 3\n100 price 3 4 5\n150 recover 3", perfect)
-  expect text.contains("drop 1-2")
-}
-
-test "a site that a later line crashes learns of a rise on recovering" {
-  lines =
-    each("100 price 1 3 9\n100 crash 3", "50 crash 3\n100 price 1 3 9\n100 recover 3\n100 crash 3")
-  expect printed(kite(), lines, perfect).contains("\nunfinished part of ")
-  expect printed(kite(), "{lines}\n150 recover 3", perfect).contains(", finished at tick 150\n")
-}
-
-test "a rise doesn't hide a fall from ends that were down for both" {
-  changes = each("60 price 1 3 0\n70 price 1 3 1", "60 price 1 3 9\n70 price 1 3 1")
-  text = printed(kite(), "50 crash 1\n50 crash 3\n{changes}\n80 recover 1\n90 recover 3", perfect)
-  expect text.contains("  add 1-3, price 1\n\ntotal cost 6\n")
-}
-
-// In the first build, site 1 chooses 1-2 and site 3 chooses 1-3. Site 1 then gives both up, so 1-2
-// is spare when it rises, and site 2, which wakes in the first build, rightly chooses 2-3.
-test "links that have been given up don't make a cycle with one that's chosen later" {
-  map = prices.parse("1 2 1\n1 3 10\n2 3 50\n4")
-  lines = "0 crash 2\n0 crash 4\n10 link 1 4 0\n20 price 1 2 100\n30 recover 2\n100 recover 4"
-  expect printed(map, lines, perfect).contains("\ntotal cost 60\n")
+  expect_printed(
+    "3 4 4",
+    "50 crash 4\n1000 price 3 4 5\n2000 price 3 4 4\n3000 price 3 4 5\n4000 price 3 4 4\n5000 recover 4",
+    expected,
+  )
 }

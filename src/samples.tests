@@ -1,8 +1,27 @@
-// Random networks for tests, and a slow model of the right answer that shares no code with the
-// program.
+// Networks, scripts and conditions for tests, and a slow model of the right answer that shares no
+// code with the program.
 import random
 import ./network { Link, Network, Site }
+import ./prices
 import ./script { Happening, Incident }
+import ./transport { Conditions }
+
+// Every packet arrives once, a tick after it was sent.
+pub const perfect = Conditions { loss: 0, duplication: 0, max_delay: 1, seed: 1 }
+
+pub fn random_conditions(edit rng: random.Rng) -> Conditions {
+  Conditions {
+    loss: rng.below(50),
+    duplication: 10,
+    max_delay: rng.between(1, 12),
+    seed: rng.below(1000),
+  }
+}
+
+// A triangle with a tail. Its backbone leaves out only the link from 1 to 3.
+pub const kite_prices = "1 2 1\n2 3 2\n1 3 3\n3 4 4"
+
+pub fn kite() -> Network { prices.parse(kite_prices) }
 
 // Sparse ones fall into several parts, and those with few different prices have many ties.
 pub fn random_network(edit rng: random.Rng, max_sites: Int) -> Network {
