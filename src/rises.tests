@@ -1,11 +1,294 @@
 // A spare link's rise, or any link's repeat, starts no rebuild and still leaves the cheapest tree.
 import random
+import server/scenarios
+import ./command { expect_printed }
 import ./network { Ends, Link, Network }
 import ./prices
 import ./replay { printed }
-import ./samples { kite, model_forest, perfect, random_conditions, random_network, random_script }
+import ./samples {
+  kite, kite_prices, model_forest, perfect, random_conditions, random_network, random_script,
+}
 import ./script
 import ./simulation { Outcome }
+
+// A chain from 1 to 4, with the spare links 1-3 and 2-4.
+const two_spares = "1 2 1\n2 3 2\n3 4 3\n1 3 4\n2 4 5"
+
+// The history opens like this for both that network and the kite.
+const first_build = """
+  tick 1: merge over 1-2: two level 0 fragments become level 1 fragment 1-2
+  tick 2: join over 2-3: site 3's level 0 fragment joins level 1 fragment 1-2
+  tick 3: join over 3-4: site 4's level 0 fragment joins level 1 fragment 1-2
+  """
+
+const kite_links = "  link 1-2, price 1\n  link 2-3, price 2\n  link 3-4, price 4"
+const kite_traffic = "messages 18, early questions 2, retries 0, packets lost 0, duplicated 0"
+
+// The whole report of a run in which the kite is built just once.
+fn finished_kite(history: Str, tick: Int) -> Text {
+  """
+    {history}
+
+    tree of sites 1 2 3 4, finished at tick {tick}
+    {kite_links}
+      cost 7
+
+    against the price list's backbone, cost 7
+
+    total cost 7
+    {kite_traffic}
+
+    """
+}
+
+// The same, where a site that's down has yet to learn of a price.
+fn unfinished_kite(history: Str, down: Int) -> Text {
+  """
+    {history}
+
+    unfinished part of sites 1 2 3 4, with site {down} down
+    {kite_links}
+      cost so far 7
+
+    unfinished, with a cost so far of 7
+    {kite_traffic}
+
+    """
+}
+
+test "a spare link's rise costs no message, and its ends finish again" with scenarios {
+  lines = "100 price 1 3 9"
+  history = """
+    {first_build}
+    tick 100: link 1-3 goes from price 3 to 9
+    """
+
+  expect_printed(kite_prices, lines, finished_kite(history, tick: 100))
+}
+
+test "a finished site that's down elsewhere doesn't hold up a rise" with scenarios {
+  lines = "50 crash 2\n100 price 1 3 9"
+  history = """
+    {first_build}
+    tick 50: site 2 crashes
+    tick 100: link 1-3 goes from price 3 to 9
+    """
+
+  expect_printed(kite_prices, lines, finished_kite(history, tick: 100))
+}
+
+test "an end that's down learns of a rise when it recovers" with scenarios {
+  lines = "50 crash 3\n100 price 1 3 9\n150 recover 3"
+  history = """
+    {first_build}
+    tick 50: site 3 crashes
+    tick 100: link 1-3 goes from price 3 to 9
+    tick 150: site 3 recovers
+    """
+
+  expect_printed(kite_prices, lines, finished_kite(history, tick: 150))
+}
+
+test "a part is unfinished until both ends have learned of a rise" with scenarios {
+  lines = "50 crash 3\n100 price 1 3 9"
+  history = """
+    {first_build}
+    tick 50: site 3 crashes
+    tick 100: link 1-3 goes from price 3 to 9
+    """
+
+  expect_printed(kite_prices, lines, unfinished_kite(history, down: 3), exit_code: 1)
+}
+
+test "repeating a chosen link's price leaves the tree standing, with a site down" with scenarios {
+  lines = "50 crash 4\n100 price 1 2 1"
+  history = """
+    {first_build}
+    tick 50: site 4 crashes
+    tick 100: link 1-2 goes from price 1 to 1
+    """
+
+  expect_printed(kite_prices, lines, finished_kite(history, tick: 100))
+}
+
+test "an end that's down learns of a chosen link's repeat when it recovers" with scenarios {
+  lines =
+    "50 crash 4\n100 price 2 1 1\n100 price 2 3 2\n100 price 1 3 9\n100 price 3 4 4\n150 recover 4"
+  history = """
+    {first_build}
+    tick 50: site 4 crashes
+    tick 100: link 1-2 goes from price 1 to 1
+    tick 100: link 2-3 goes from price 2 to 2
+    tick 100: link 1-3 goes from price 3 to 9
+    tick 100: link 3-4 goes from price 4 to 4
+    tick 150: site 4 recovers
+    """
+
+  expect_printed(kite_prices, lines, finished_kite(history, tick: 150))
+}
+
+test "a part is unfinished until both ends have learned of a chosen link's repeat" with scenarios {
+  lines = "50 crash 4\n100 price 3 4 4"
+  history = """
+    {first_build}
+    tick 50: site 4 crashes
+    tick 100: link 3-4 goes from price 4 to 4
+    """
+
+  expect_printed(kite_prices, lines, unfinished_kite(history, down: 4), exit_code: 1)
+}
+
+test "repeating a chosen link's price doesn't disturb a build" with scenarios {
+  lines = "2 price 1 2 1"
+  history = """
+    tick 1: merge over 1-2: two level 0 fragments become level 1 fragment 1-2
+    tick 2: link 1-2 goes from price 1 to 1
+    tick 2: join over 2-3: site 3's level 0 fragment joins level 1 fragment 1-2
+    tick 3: join over 3-4: site 4's level 0 fragment joins level 1 fragment 1-2
+    """
+
+  expect_printed(kite_prices, lines, finished_kite(history, tick: 8))
+}
+
+test "several rises, and a repeated price, start no rebuild" with scenarios {
+  expected = """
+    {first_build}
+    tick 100: link 1-3 goes from price 4 to 9
+    tick 100: link 2-4 goes from price 5 to 6
+    tick 130: link 2-4 goes from price 6 to 6
+
+    tree of sites 1 2 3 4, finished at tick 130
+      link 1-2, price 1
+      link 2-3, price 2
+      link 3-4, price 3
+      cost 6
+
+    against the price list's backbone, cost 6
+
+    total cost 6
+    messages 22, early questions 3, retries 0, packets lost 0, duplicated 0
+
+    """
+
+  expect_printed(two_spares, "100 price 3 1 9\n100 price 2 4 6\n130 price 4 2 6", expected)
+}
+
+test "a later rebuild uses the raised price" with scenarios {
+  expected = """
+    {first_build}
+    tick 100: link 1-3 goes from price 4 to 9
+    tick 200: link 2-3 is cut
+    tick 200: drop 2-3
+    tick 200: drop 1-2
+    tick 200: drop 3-4
+    tick 201: merge over 1-2: two level 0 fragments become level 1 fragment 1-2
+    tick 202: merge over 3-4: two level 0 fragments become level 1 fragment 3-4
+    tick 206: merge over 2-4: two level 1 fragments become level 2 fragment 2-4
+
+    tree of sites 1 2 3 4, finished at tick 213
+      link 1-2, price 1
+      link 3-4, price 3
+      link 2-4, price 5
+      cost 9
+
+    against the price list's backbone, cost 6
+      remove 2-3, price 2
+      add 2-4, price 5
+
+    total cost 9
+    messages 56, early questions 4, retries 0, packets lost 0, duplicated 0
+
+    """
+
+  expect_printed(two_spares, "100 price 1 3 9\n200 cut 2 3", expected)
+}
+
+test "a fall from a raised price rebuilds" with scenarios {
+  expected = """
+    {first_build}
+    tick 100: link 1-3 goes from price 3 to 9
+    tick 200: link 1-3 goes from price 9 to 5
+    tick 200: drop 1-2
+    tick 200: drop 2-3
+    tick 200: drop 3-4
+    tick 202: merge over 1-2: two level 0 fragments become level 1 fragment 1-2
+    tick 203: join over 2-3: site 3's level 0 fragment joins level 1 fragment 1-2
+    tick 206: join over 3-4: site 4's level 0 fragment joins level 1 fragment 1-2
+
+    tree of sites 1 2 3 4, finished at tick 211
+      link 1-2, price 1
+      link 2-3, price 2
+      link 3-4, price 4
+      cost 7
+
+    against the price list's backbone, cost 7
+
+    total cost 7
+    messages 38, early questions 5, retries 0, packets lost 0, duplicated 0
+
+    """
+
+  expect_printed(kite_prices, "100 price 1 3 9\n200 price 1 3 5", expected)
+}
+
+test "a repeat is judged against the price just before it" with scenarios {
+  expected = """
+    tick 1: merge over 1-2: two level 0 fragments become level 1 fragment 1-2
+    tick 20: link 1-2 goes from price 5 to 9
+    tick 20: drop 1-2
+    tick 21: merge over 1-2: two level 0 fragments become level 1 fragment 1-2
+    tick 40: link 1-2 goes from price 9 to 9
+    tick 60: link 1-2 goes from price 9 to 5
+    tick 60: drop 1-2
+    tick 61: merge over 1-2: two level 0 fragments become level 1 fragment 1-2
+
+    tree of sites 1 2, finished at tick 63
+      link 1-2, price 5
+      cost 5
+
+    against the price list's backbone, cost 5
+
+    total cost 5
+    messages 18, early questions 0, retries 0, packets lost 0, duplicated 0
+
+    """
+
+  expect_printed("1 2 5", "20 price 1 2 9\n40 price 1 2 9\n60 price 1 2 5", expected)
+}
+
+test "rises during a staged rollout cause no drop" with scenarios {
+  expected = """
+    tick 0: site 2 crashes
+    tick 0: site 3 crashes
+    tick 1: merge over 0-1: two level 0 fragments become level 1 fragment 0-1
+    tick 150: link 1-2 goes from price 20 to 21
+    tick 200: site 2 recovers
+    tick 201: join over 1-2: site 2's level 0 fragment joins level 1 fragment 0-1
+    tick 250: link 2-3 goes from price 30 to 31
+    tick 300: site 3 recovers
+    tick 301: join over 2-3: site 3's level 0 fragment joins level 1 fragment 0-1
+
+    tree of sites 0 1 2 3, finished at tick 306
+      link 0-1, price 10
+      link 1-2, price 21
+      link 2-3, price 31
+      cost 62
+
+    against the price list's backbone, cost 60
+      keep 1-2, price 20 to 21
+      keep 2-3, price 30 to 31
+
+    total cost 62
+    messages 18, early questions 2, retries 2, packets lost 2, duplicated 0
+
+    """
+
+  expect_printed(
+    "0 1 10\n1 2 20\n2 3 30",
+    "0 crash 2\n200 recover 2\n150 price 1 2 21\n0 crash 3\n300 recover 3\n250 price 2 3 31",
+    expected,
+  )
+}
 
 // The merges, joins and drops, by their links' ends.
 fn building_work(outcome: Outcome) -> List<(i128, Ends)> {
