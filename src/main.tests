@@ -29,6 +29,29 @@ test "prints the merges, each part's links and the total cost" with scenarios {
   })
 }
 
+test "ties are settled by site number, in a file with comments and CR LF" with scenarios {
+  expected = """
+    tick 1: merge over 2-10: two level 0 fragments become level 1 fragment 2-10
+    tick 2: join over 2-30: site 30's level 0 fragment joins level 1 fragment 2-10
+
+    tree of sites 2 10 30, finished at tick 6
+      link 2-10, price 5
+      link 2-30, price 5
+      cost 10
+
+    tree of site 9, finished at tick 0
+      cost 0
+
+    total cost 10
+    messages 14, early questions 1, retries 0, packets lost 0, duplicated 0
+
+    """
+
+  with_prices("# equal prices\r\n30 10 5\r\n30 2 5  # fiber\r\n\r\n10 2 5\r\n9\r\n", () => {
+    expect run_command("prices {perfect_options}") == CommandResult { stdout: expected }
+  })
+}
+
 const example_prices: [u8] = embed "../examples/prices.txt"
 const example_outage: [u8] = embed "../examples/outage.txt"
 
@@ -183,5 +206,15 @@ test "wrong input is refused" with scenarios {
     for option in ["--loss 100", "--duplicate 101", "--delay 0"] {
       expect run_command("prices {option}").exit_code == 2
     }
+  })
+}
+
+test "a link that's listed twice, or added from a site to itself, is refused" with scenarios {
+  with_prices("1 2 3\n2 1 4\n", () => {
+    expect run_command("prices") == refused("prices:2: sites 2 and 1 already have a link")
+    write_file("prices", "1 2 3\n")
+    write_file("script", "5 link 2 2 1\n")
+    expect run_command("prices script")
+      == refused("script:1: site 2 can't be linked to itself at tick 5")
   })
 }

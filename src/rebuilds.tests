@@ -247,3 +247,29 @@ test "a site that was down for many changes joins the last one's build" with sce
     expected,
   )
 }
+
+test "a chosen link is listed at its new price while both its ends are down" with scenarios {
+  expected = """
+    tick 1: merge over 1-2: two level 0 fragments become level 1 fragment 1-2
+    tick 2: join over 2-3: site 3's level 0 fragment joins level 1 fragment 1-2
+    tick 40: site 1 crashes
+    tick 40: site 2 crashes
+    tick 50: link 1-2 goes from price 3 to 9
+
+    unfinished part of sites 1 2 3, with sites 1 2 down
+      link 2-3, price 4
+      link 1-2, price 9
+      cost so far 13
+
+    unfinished, with a cost so far of 13
+    messages 12, early questions 1, retries 0, packets lost 0, duplicated 0
+
+    """
+
+  expect_printed(
+    "1 2 3\n2 3 4\n",
+    "40 crash 1\n40 crash 2\n50 price 1 2 9\n",
+    expected,
+    exit_code: 1,
+  )
+}

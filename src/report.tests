@@ -119,3 +119,43 @@ test "a repeated price is a change, and leaves the difference's heading alone" w
     expect printed.contains("\n\nagainst the price list's backbone, cost 3\n\ntotal cost 3\n")
   })
 }
+
+test "once every site has retired, the backbone is finished and costs nothing" with scenarios {
+  expected = """
+    tick 1: merge over 1-2: two level 0 fragments become level 1 fragment 1-2
+    tick 10: site 2 retires
+    tick 10: drop 1-2
+    tick 10: site 1 retires
+
+    retired sites 1 2
+
+    against the price list's backbone, cost 3
+      remove 1-2, price 3
+
+    total cost 0
+    messages 6, early questions 0, retries 0, packets lost 0, duplicated 0
+
+    """
+
+  expect_printed("1 2 3\n", "10 retire 2\n10 retire 1\n", expected)
+}
+
+test "a retired site is listed even if another part is unfinished" with scenarios {
+  expected = """
+    tick 0: site 1 crashes
+    tick 0: site 5 crashes
+    tick 7: site 5 retires
+
+    unfinished part of sites 1 2, with site 1 down
+      link 1-2, price 3
+      cost so far 3
+
+    retired site 5
+
+    unfinished, with a cost so far of 3
+    messages 1, early questions 0, retries 0, packets lost 1, duplicated 0
+
+    """
+
+  expect_printed("1 2 3\n5\n", "0 crash 1\n0 crash 5\n7 retire 5\n", expected, exit_code: 1)
+}

@@ -256,6 +256,52 @@ test "a repeat is judged against the price just before it" with scenarios {
   expect_printed("1 2 5", "20 price 1 2 9\n40 price 1 2 9\n60 price 1 2 5", expected)
 }
 
+test "an end that crashes at the tick of a repeat finishes when it recovers" with scenarios {
+  expected = """
+    tick 1: merge over 1-2: two level 0 fragments become level 1 fragment 1-2
+    tick 20: link 1-2 goes from price 3 to 3
+    tick 20: site 2 crashes
+    tick 30: site 2 recovers
+
+    tree of sites 1 2, finished at tick 30
+      link 1-2, price 3
+      cost 3
+
+    against the price list's backbone, cost 3
+
+    total cost 3
+    messages 6, early questions 0, retries 0, packets lost 0, duplicated 0
+
+    """
+
+  expect_printed("1 2 3\n", "20 price 1 2 3\n20 crash 2\n30 recover 2\n", expected)
+}
+
+test "a repeat doesn't hide a rebuild from an end that was down for both" with scenarios {
+  expected = """
+    tick 1: merge over 1-2: two level 0 fragments become level 1 fragment 1-2
+    tick 10: site 2 crashes
+    tick 20: link 1-2 goes from price 5 to 9
+    tick 20: drop 1-2
+    tick 30: link 1-2 goes from price 9 to 9
+    tick 40: site 2 recovers
+    tick 41: merge over 1-2: two level 0 fragments become level 1 fragment 1-2
+
+    tree of sites 1 2, finished at tick 44
+      link 1-2, price 9
+      cost 9
+
+    against the price list's backbone, cost 5
+      keep 1-2, price 5 to 9
+
+    total cost 9
+    messages 12, early questions 0, retries 1, packets lost 1, duplicated 0
+
+    """
+
+  expect_printed("1 2 5\n", "10 crash 2\n20 price 1 2 9\n30 price 1 2 9\n40 recover 2\n", expected)
+}
+
 test "rises during a staged rollout cause no drop" with scenarios {
   expected = """
     tick 0: site 2 crashes
