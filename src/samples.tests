@@ -58,6 +58,27 @@ pub fn nested_network(edit rng: random.Rng, max_sites: Int) -> Network {
   Network(List.filled_by(site_count, site => site), links)
 }
 
+// Each site takes turns to crash and to recover, and an odd count of turns leaves it down. The
+// count is one of `turn_counts`, and each turn comes within one of `gaps` of the one before.
+pub fn random_outages(
+  edit rng: random.Rng,
+  site_count: Size,
+  turn_counts: [Int],
+  gaps: [Int],
+) -> List<Incident> {
+  var incidents = List<Incident>()
+  for site in 0..site_count {
+    var tick = 0
+    for turn in 0..turn_counts[rng.below(turn_counts.size)] {
+      tick += rng.below(gaps[rng.below(gaps.size)])
+      what: Happening = if turn % 2 == 0 { :crash(site) } else { :recover(site) }
+      incidents.push(Incident { tick, what })
+    }
+  }
+
+  incidents.sorted_by(incident => incident.tick)
+}
+
 // A script, both as text and as incidents, and what it leaves of the network.
 pub data Story {
   text: Text = "",

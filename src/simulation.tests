@@ -2,7 +2,9 @@ import random
 import ./prices
 import ./script
 import ./rounds { Choice, model_growth }
-import ./samples { model_forest, nested_network, random_network, random_script, rank }
+import ./samples {
+  model_forest, nested_network, random_network, random_outages, random_script, rank,
+}
 
 const rough = Conditions { loss: 30, duplication: 20, max_delay: 20, seed: 1 }
 
@@ -84,25 +86,14 @@ test "each part of a disconnected network gets its own tree" {
 test "an empty network has nothing to do" { expect run(prices.parse(""), [], rough).links == [] }
 
 // Each site goes down up to three times, and always comes back.
-fn random_outages(edit rng: random.Rng, map: Network) -> List<Incident> {
-  var incidents = List<Incident>()
-  for site in 0..map.site_count() {
-    var tick = 0
-    for _ in 0..rng.below(4) {
-      for what in [script.Happening.crash(site), :recover(site)] {
-        tick += rng.below([2, 50, 600][rng.below(3)])
-        incidents.push(Incident { tick, what })
-      }
-    }
-  }
-
-  incidents.sorted_by(incident => incident.tick)
+fn passing_outages(edit rng: random.Rng, map: Network) -> List<Incident> {
+  random_outages(edit rng, map.site_count(), turn_counts: [0, 2, 4, 6], gaps: [2, 50, 600])
 }
 
 test "crashes change nothing about the forest, if every site recovers" (seed: Int) {
   var rng = random.new(seed)
   map = random_network(edit rng, 16)
-  incidents = random_outages(edit rng, map)
+  incidents = passing_outages(edit rng, map)
   expect_cheapest(map, run(map, incidents, Conditions { ..rough, seed }))
 }
 
@@ -111,7 +102,7 @@ test "merges and joins at high levels are the model's" {
   for seed in 0..100 {
     var rng = random.new(seed)
     map = nested_network(edit rng, 48)
-    outcome = run(map, random_outages(edit rng, map), Conditions { ..rough, seed })
+    outcome = run(map, passing_outages(edit rng, map), Conditions { ..rough, seed })
     expect_cheapest(map, outcome)
     for entry in outcome.history {
       if entry.milestone is :merge(_, level) { highest_merge = max(highest_merge, level) }
@@ -141,7 +132,7 @@ test "a site that stays down holds up only its own part" (seed: Int, tick: u8) {
 test "a script that's cut short holds up only the parts where it leaves a site down" (seed: Int) {
   var rng = random.new(seed)
   map = random_network(edit rng, 12)
-  var incidents = random_outages(edit rng, map)
+  var incidents = passing_outages(edit rng, map)
   incidents.truncate(rng.below(incidents.size + 1))
   outcome = run(map, incidents, Conditions { ..rough, seed })
 
@@ -204,49 +195,51 @@ fn World.held_links(self, cut_at: Map<Ends, Tick>) -> List<Link> {
   held.values()
 }
 
+// One piece of news, and the links that the sites held before and after it.
+data Step { news: News, held_before: List<Link>, held_after: List<Link> }
+
+fn steps_of(map: Network, incidents: [Incident], conditions: Conditions) -> List<Step> {
+  var world = World(map, incidents, conditions)
+  var judge = Referee(world.map)
+  var cut_at = Map<Ends, Tick>(), held = List<Link>(), steps = List<Step>()
+  while world.transport.next_news() is some(news) {
+    if news is :changed(tick, change) {
+      for link in change.severed() { cut_at[link.ends()] = tick }
+    }
+
+    world.follow(news, edit judge)
+    held_before = replace(edit held, world.held_links(cut_at))
+    steps.push(Step { news, held_before, held_after: held })
+  }
+
+  steps
+}
+
+fn ends_of(links: [Link]) -> Set<Ends> { Set.of(links.map(link => link.ends())) }
+
 test "chosen links never form a cycle, even while sites are in different builds" (seed: Int) {
   var rng = random.new(seed)
   map = random_network(edit rng, 8)
   story = random_script(edit rng, map)
   conditions = Conditions { ..rough, max_delay: rng.between(1, 9), seed }
-  var world = World(map, story.incidents, conditions)
-  var judge = Referee(world.map)
-  var cut_at = Map<Ends, Tick>()
-  while world.transport.next_news() is some(news) {
-    if news is :changed(tick, change) {
-      for link in change.severed() { cut_at[link.ends()] = tick }
-    }
-
-    world.follow(news, edit judge)
-    held = world.held_links(cut_at)
-    expect model_forest(map.site_count(), held).size == held.size
+  steps = steps_of(map, story.incidents, conditions)
+  for step in steps {
+    expect model_forest(map.site_count(), step.held_after).size == step.held_after.size
   }
 
   reported = run(map, story.incidents, conditions).links
-  expect Set.of(reported.map(link => link.ends()))
-    == Set.of(world.held_links(cut_at).map(link => link.ends()))
+  expect ends_of(reported) == ends_of(steps[steps.size - 1].held_after)
 }
 
 // For each of the script's changes, whether it repeats a link's price, or raises that of one that
 // no site holds at its turn.
 fn find_rises(map: Network, incidents: [Incident], conditions: Conditions) -> List<Bool> {
-  var world = World(map, incidents, conditions)
-  var judge = Referee(world.map)
-  var cut_at = Map<Ends, Tick>(), is_rise = List<Bool>()
-  while world.transport.next_news() is some(news) {
-    if news is :changed(tick, change) {
-      for link in change.severed() { cut_at[link.ends()] = tick }
-      held = world.held_links(cut_at).map(link => link.ends())
-      is_rise.push(
-        change is :reprice(link, price)
-          and (price == link.price or (price > link.price and not held.has(link.ends())))
-      )
-    }
-
-    world.follow(news, edit judge)
-  }
-
-  is_rise
+  steps_of(map, incidents, conditions).filter_map(step => {
+    :changed(_, change) = step.news else return none
+    :reprice(link, price) = change else return some(false)
+    is_held = ends_of(step.held_before).has(link.ends())
+    some(price == link.price or (price > link.price and not is_held))
+  })
 }
 
 test "a site counts as finished only since its part's last change, or a rise of its own" (

@@ -1,5 +1,6 @@
 import random
 import ./prices
+import ./samples { random_outages }
 import ./script
 
 fn nth(number: Size) -> Stamped { Stamped { epoch: number, message: :connect(number) } }
@@ -88,23 +89,6 @@ test "nothing that was sent before a cut arrives, even if the link is added agai
   }
 }
 
-// Both ends of one link go down and up many times, and either may be left down.
-fn flapping(edit rng: random.Rng, max_delay: Int) -> List<Incident> {
-  var incidents = List<Incident>()
-  for site in 0..2 {
-    var tick = 0
-    for turn in 0..rng.below(12) {
-      tick += rng.below([2, 3 * max_delay, 10 * max_delay][rng.below(3)])
-      incidents.push(Incident {
-        tick,
-        what: if turn % 2 == 0 { :crash(site) } else { :recover(site) },
-      })
-    }
-  }
-
-  incidents.sorted_by(incident => incident.tick)
-}
-
 fn is_up(incidents: [Incident], site: Site, tick: Int) -> Bool {
   past = incidents.filter(incident => incident.tick <= tick).map(incident => incident.what)
   past.last_where(what => what == :crash(site) or what == :recover(site)) is not some(:crash(_))
@@ -140,7 +124,9 @@ fn arrival(incidents: [Incident], conditions: Conditions) -> Time? {
 test "whatever the outages, a message arrives when a real sender's would" (seed: Int) {
   var rng = random.new(seed)
   for max_delay in [1, 1, 1, 2, 3, 10] {
-    incidents = flapping(edit rng, max_delay)
+    // Both ends go down and up many times, and either may be left down.
+    turn_counts = List<Int>.filled_by(12, count => count)
+    incidents = random_outages(edit rng, 2, turn_counts, gaps: [2, 3 * max_delay, 10 * max_delay])
     arrived = arrival(incidents, Conditions { loss: 0, duplication: 0, max_delay, seed })
     landings = model_tries(incidents, max_delay)
       .map(sent => List.filled_by(max_delay, delay => sent + delay + 1))
