@@ -1,11 +1,11 @@
 #!/usr/bin/env python3
 """Runs the built program on large networks, with crashes and changes, against Prim's method."""
 import heapq
-import os
 import random
 import re
-import subprocess
 from collections import defaultdict
+
+import program
 
 
 def prim(links):
@@ -30,8 +30,8 @@ def prim(links):
     return sorted(chosen)
 
 
-def write_changes(file, links, sites, ticks):
-    """Writes a change for each tick, of each kind in turn, and returns the links that are left."""
+def add_changes(lines, links, sites, ticks):
+    """Adds a change for each tick, of each kind in turn, and returns the links that are left."""
     prices = {(low, high): price for price, low, high in links}
     pairs, retired = list(prices), set()
     for turn, tick in enumerate(ticks):
@@ -43,38 +43,35 @@ def write_changes(file, links, sites, ticks):
                 break
         if kind == "retire":
             retired.add(ends[1])
-            file.write(f"{tick} retire {ends[1]}\n")
+            lines.append(f"{tick} retire {ends[1]}")
         elif kind == "cut":
             del prices[ends]
-            file.write(f"{tick} cut {ends[0]} {ends[1]}\n")
+            lines.append(f"{tick} cut {ends[0]} {ends[1]}")
         else:
             prices[ends] = random.randrange(50)
-            file.write(f"{tick} {kind} {ends[0]} {ends[1]} {prices[ends]}\n")
+            lines.append(f"{tick} {kind} {ends[0]} {ends[1]} {prices[ends]}")
     return [(price, *ends) for ends, price in prices.items() if retired.isdisjoint(ends)]
 
 
-def write_rises(file, links, rising, first_tick):
+def add_rises(lines, links, rising, first_tick):
     """Raises each of the rising links at a tick of its own, and returns all the links."""
     raised = {link: (link[0] + random.randrange(50), *link[1:]) for link in rising}
     for tick, (price, low, high) in enumerate(raised.values(), first_tick):
-        file.write(f"{tick} price {low} {high} {price}\n")
+        lines.append(f"{tick} price {low} {high} {price}")
     return [raised.get(link, link) for link in links]
 
 
 def check(name, links, change_ticks=(), rising=(), first_rise=0):
-    with open("prices", "w") as file:
-        file.writelines(f"{low} {high} {price}\n" for price, low, high in links)
     sites = sorted({site for link in links for site in link[1:]})
-    with open("script", "w") as file:
-        for site in random.sample(sites, len(sites) // 10):
-            tick = random.randrange(2000)
-            file.write(f"{tick} crash {site}\n{tick + random.randrange(500)} recover {site}\n")
-        links = write_changes(file, links, sites, change_ticks)
-        links = write_rises(file, links, rising, first_rise)
-    command = [os.environ["PROGRAM"], "prices", "script"]
-    output = subprocess.run(command, stdout=subprocess.PIPE, text=True, check=True).stdout
+    lines = []
+    for site in random.sample(sites, len(sites) // 10):
+        tick = random.randrange(2000)
+        lines += [f"{tick} crash {site}", f"{tick + random.randrange(500)} recover {site}"]
+    changed = add_changes(lines, links, sites, change_ticks)
+    final = add_rises(lines, changed, rising, first_rise)
+    output = program.run([(low, high, price) for price, low, high in links], lines)
     printed = re.findall(r"^  link (\d+)-(\d+), price (\d+)$", output, re.M)
-    expected = prim(links)
+    expected = prim(final)
     assert sorted((int(price), int(low), int(high)) for low, high, price in printed) == expected, name
     assert f"\ntotal cost {sum(link[0] for link in expected)}\n" in output, name
     return output
