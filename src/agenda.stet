@@ -3,6 +3,9 @@
 // A tick of the clock. It's wide enough for the largest times and delays to be added up.
 pub type Time = i128
 
+// A tick that a script can name.
+pub type Tick = Int where it >= 0
+
 data Appointment<E> { time: Time, order: Int, event: E }
 
 pub type Agenda<E> { pub readonly now: Time = 0, due: Heap<Appointment<E>>, added: Int = 0 }

@@ -9,10 +9,10 @@ fn is_rise(incident: Incident) -> Bool {
   incident.what is :change(:reprice(link, price)) and price >= link.price and incident.tick % 2 == 0
 }
 
-fn model_links(map: Network, incidents: [Incident], epoch: Epoch) -> List<Link> {
-  earlier = changes_in(incidents.filter(incident => incident.tick <= epoch))
+fn model_links(map: Network, incidents: [Incident], build: Build) -> List<Link> {
+  earlier = changes_in(incidents.filter(incident => incident.tick <= build))
   var links = copy changes.apply(map, earlier).links, revised = Set<Ends>()
-  for incident in incidents.filter(later => later.tick > epoch) {
+  for incident in incidents.filter(later => later.tick > build) {
     :change(change) = incident.what else continue
     revised.extend(change.severed().map(link => link.ends()))
     :reprice(link, price) = change else continue
@@ -39,11 +39,11 @@ test "any build's forest is the model's, however much has changed since" (seed: 
     if not is_rise(incident) { archive.revise(incident.tick, change) }
   }
 
-  for epoch in Set.of(incidents.map(incident => incident.tick) + [0]) {
-    model = model_forest(map.site_count(), model_links(map, incidents, epoch))
+  for build in Set.of(incidents.map(incident => incident.tick) + [0]) {
+    model = model_forest(map.site_count(), model_links(map, incidents, build))
     for link in candidates {
       for end in [link.low, link.high] {
-        expect archive.is_in_forest(link, epoch, end) == model.has(link)
+        expect archive.is_in_forest(link, build, end) == model.has(link)
       }
     }
   }

@@ -1,5 +1,5 @@
 // The changes that a script can make to a network.
-import ./messages { Epoch }
+import ./agenda { Tick }
 import ./network { Link, Network, Price, Site }
 
 // A link that's there already is given at the price that it had until then.
@@ -11,7 +11,7 @@ pub type Change =
 
 // A spare link's higher price, or any link's repeated one. It calls for no rebuild, since a link
 // that was rightly chosen stays right when others get dearer.
-pub data Rise { tick: Epoch, price: Price }
+pub data Rise { tick: Tick, price: Price }
 
 // The links whose ends this change disconnects.
 pub fn Change.severed(self) -> List<Link> {

@@ -1,4 +1,4 @@
-fn nth(number: Size) -> Stamped { Stamped { epoch: 0, message: :connect(number) } }
+fn nth(number: Size) -> Stamped { Stamped { build: 0, message: :connect(number) } }
 fn numbered(count: Size) -> List<Stamped> { List.filled_by(count, n => nth(n)) }
 
 fn channel_with(count: Size) -> Channel {

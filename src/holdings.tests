@@ -3,10 +3,10 @@ import sim
 import tasks
 import ./samples { model_forest }
 
-fn Holdings.is_stopped_by(self, site: Site, link: Link, epoch: Epoch) -> Bool {
+fn Holdings.is_stopped_by(self, site: Site, link: Link, build: Build) -> Bool {
   tasks.isolated(() => {
     var trial = copy self
-    trial.choose(site, link, epoch)
+    trial.choose(site, link, build)
   }) catch _ {
     return true
   }
@@ -18,7 +18,7 @@ test "a choice is stopped just when it closes a cycle of its own build's links" 
   sim.allow_panics(60)
   var rng = random.new(seed)
   size = rng.between(3, 16)
-  var holdings = Holdings(size), epochs = List.filled(size, 0), choices = Set<(Link, Int)>()
+  var holdings = Holdings(size), builds = List.filled(size, 0), choices = Set<(Link, Int)>()
   for _ in 0..60 {
     (site, other) = (rng.below(size), rng.below(size))
     if site == other { continue }
@@ -29,20 +29,22 @@ test "a choice is stopped just when it closes a cycle of its own build's links" 
       continue
     }
 
-    epoch = epochs[site] + if rng.below(8) == 0 { 1 } else { 0 }
-    var moved = copy epochs
-    moved[site] = epoch
-    held = choices.union(Set.of([(link, epoch)]))
+    build = builds[site] + if rng.below(8) == 0 { 1 } else { 0 }
+    var moved = copy builds
+    moved[site] = build
+    held = choices.union(Set.of([(link, build)]))
       .keys()
-      .filter(((its, build)) => build == epoch and max(moved[its.low], moved[its.high]) == epoch)
+      .filter(
+        ((its, held_in)) => held_in == build and max(moved[its.low], moved[its.high]) == build
+      )
       .map(choice => choice.0)
 
     has_cycle = model_forest(size, held).size < held.size
     priced = Link { ..link, price: rng.below(3) }
-    expect holdings.is_stopped_by(site, priced, epoch) == has_cycle
+    expect holdings.is_stopped_by(site, priced, build) == has_cycle
     if has_cycle { continue }
-    holdings.choose(site, priced, epoch)
-    choices.add((link, epoch))
-    epochs = moved
+    holdings.choose(site, priced, build)
+    choices.add((link, build))
+    builds = moved
   }
 }

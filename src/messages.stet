@@ -1,4 +1,5 @@
 // What neighbors say to each other, and when a site isn't ready to hear it.
+import ./agenda { Tick }
 import ./network { Link }
 
 // A position among one site's own links, which it keeps cheapest first.
@@ -19,10 +20,10 @@ pub type Message =
   | finish                                  // there's no way out, so the tree is complete
 
 // Names a build, by the tick of the changes that called for it. The first build's is 0.
-pub type Epoch = Int where it >= 0
+pub type Build = Tick
 
 // A message as it travels, with the build that it belongs to.
-pub data Stamped { epoch: Epoch, message: Message }
+pub data Stamped { build: Build, message: Message }
 
 // A message, and the link that it came by.
 pub data Letter { edge: Edge, message: Message }

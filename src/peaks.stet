@@ -1,6 +1,6 @@
 // One link's rises, kept so that the highest since any tick is quick to find.
+import ./agenda { Tick }
 import ./changes { Rise }
-import ./messages { Epoch }
 import ./network { Price }
 
 pub type Peaks {
@@ -29,7 +29,7 @@ pub fn Peaks.add(edit self, rise: Rise) {
   @all = proof_only(@all + [rise])
 }
 
-pub fn Peaks.highest_after(self, tick: Epoch) -> Price? {
+pub fn Peaks.highest_after(self, tick: Tick) -> Price? {
   claim every rise in @all {
     rise.tick <= tick or (result is some(price) and rise.price <= price)
   }
@@ -49,8 +49,8 @@ test "the highest rise after a tick is found, even among ties" (steps: List<(Boo
     peaks.add(Rise { tick, price })
   }
 
-  for epoch in 0..=tick {
-    later = rises.filter(rise => rise.tick > epoch)
-    expect peaks.highest_after(epoch) == later.map(rise => rise.price).max()
+  for build in 0..=tick {
+    later = rises.filter(rise => rise.tick > build)
+    expect peaks.highest_after(build) == later.map(rise => rise.price).max()
   }
 }

@@ -1,11 +1,12 @@
 // Watches a run with the whole map in hand, and stops the program if a site ever makes a wrong
 // choice. Nothing that it works out from the map reaches a site.
+import ./agenda { Tick }
 import ./archive { Archive }
 import ./changes { Change, Rise }
 import ./forest { Forest, forest_of, part_of }
 import ./forest_proofs { has_no_cycle, never_has_a_cycle }
 import ./holdings { Holdings }
-import ./messages { Epoch }
+import ./messages { Build }
 import ./network { Ends, Link, Network, Price, Site }
 import ./peaks { Peaks }
 
@@ -13,22 +14,22 @@ import ./peaks { Peaks }
 // change.
 pub type Progress = outdated | building | finished
 
-// A link was in the cheapest forest from one epoch until just before another.
-data Term { from: Epoch, until: Epoch }
+// A link was in the cheapest forest from one build until just before another.
+data Term { from: Build, until: Build }
 
 pub type Referee {
   pub readonly cheapest: Forest,  // of the network as it is now
-  latest: Epoch = 0,
-  since: Map<Link, Epoch>,  // when each of that forest's links came into it
+  latest: Build = 0,
+  since: Map<Link, Build>,  // when each of that forest's links came into it
   past: Map<Link, List<Term>> = Map(),
-  chosen: Map<Ends, Epoch> = Map(),  // the latest build in which each link was chosen
+  chosen: Map<Ends, Build> = Map(),  // the latest build in which each link was chosen
   holdings: Holdings,
   archive: Archive,
   rises: Map<Ends, Peaks> = Map(),
-  stand_ins: Set<(Link, Epoch)> = Set(),  // the links that rises have brought into a build's forest
+  stand_ins: Set<(Link, Build)> = Set(),  // the links that rises have brought into a build's forest
 }
   claim every link: Link { @since.has(link) == @cheapest.links.has(link) }
-  claim every _, epoch in @since { epoch <= @latest }
+  claim every _, build in @since { build <= @latest }
   claim every _, terms in @past {
     every term in terms { term.from < term.until <= @latest }
   }
@@ -51,7 +52,7 @@ pub spec fn Referee.knows(self, map: Network) -> Bool {
 pub fn Referee.new(map: Network) -> Referee {
   claim result.knows(map)
   claim every link: Link {
-    every epoch: Epoch { result.allows(link, epoch) == forest_of(map.links).has(link) }
+    every build: Build { result.allows(link, build) == forest_of(map.links).has(link) }
   }
 
   claim result.chosen.is_empty()
@@ -67,13 +68,13 @@ pub fn Referee.new(map: Network) -> Referee {
 
 // The network has become `map`. Earlier builds may still be going on, and each is still held to the
 // cheapest forest of its own time.
-pub fn Referee.revise(edit self, map: Network, now: Epoch) {
+pub fn Referee.revise(edit self, map: Network, now: Build) {
   require now > @latest
   claim @knows(map)
   claim every link: Link {
-    every epoch: Epoch {
-      @allows(link, epoch)
-        == if epoch < now { (old self).allows(link, epoch) } else { forest_of(map.links).has(link) }
+    every build: Build {
+      @allows(link, build)
+        == if build < now { (old self).allows(link, build) } else { forest_of(map.links).has(link) }
     }
   }
 
@@ -83,13 +84,13 @@ pub fn Referee.revise(edit self, map: Network, now: Epoch) {
   since = Map.of(cheapest.links, link => (link, @since.get(link) else now))
   for link, from in @since {
     invariant every other: Link {
-      every epoch: Epoch {
-        covers(@past, other, epoch)
-          == (covers(old @past, other, epoch)
+      every build: Build {
+        covers(@past, other, build)
+          == (covers(old @past, other, build)
             or (not _rest.has(other)
               and not since.has(other)
               and @since.get(other) is some(start)
-              and start <= epoch < now))
+              and start <= build < now))
       }
     }
 
@@ -112,21 +113,21 @@ pub fn Referee.revise(edit self, map: Network, now: Epoch) {
   @latest = now
 }
 
-fn Referee.allows(self, link: Link, epoch: Epoch) -> Bool {
+fn Referee.allows(self, link: Link, build: Build) -> Bool {
   claim result
-    == ((@since.get(link) is some(start) and start <= epoch) or covers(@past, link, epoch))
+    == ((@since.get(link) is some(start) and start <= build) or covers(@past, link, build))
 
-  if @since.get(link) is some(from) and from <= epoch { return true }
+  if @since.get(link) is some(from) and from <= build { return true }
   terms = @past.get(link) else return false
-  terms.get(terms.partition_point(term => term.until <= epoch)) is some(next) and next.from <= epoch
+  terms.get(terms.partition_point(term => term.until <= build)) is some(next) and next.from <= build
 }
 
-spec fn covers(past: Map<Link, List<Term>>, link: Link, epoch: Epoch) -> Bool {
-  past.get(link) is some(terms) and terms.any(term => term.from <= epoch < term.until)
+spec fn covers(past: Map<Link, List<Term>>, link: Link, build: Build) -> Bool {
+  past.get(link) is some(terms) and terms.any(term => term.from <= build < term.until)
 }
 
 // This is for any change but a rise.
-pub fn Referee.witness_change(edit self, tick: Epoch, change: Change) {
+pub fn Referee.witness_change(edit self, tick: Tick, change: Change) {
   @archive.revise(tick, change)
 }
 
@@ -138,53 +139,53 @@ pub fn Referee.witness_rise(edit self, link: Link, rise: Rise) {
 }
 
 // The highest price that a rise has given the link since this build's tick.
-fn Referee.raised_price(self, link: Link, epoch: Epoch) -> Price? {
+fn Referee.raised_price(self, link: Link, build: Build) -> Price? {
   rises = try @rises.get(link.ends())
-  rises.highest_after(epoch)
+  rises.highest_after(build)
 }
 
 // Lets the link in if rises have brought it into this build's forest. That takes a search, so it's
 // put off until a choice isn't approved.
-pub fn Referee.reconsider(edit self, link: Link, epoch: Epoch, chooser: Site) {
+pub fn Referee.reconsider(edit self, link: Link, build: Build, chooser: Site) {
   // Only a link of that forest is let in, and only to this build.
-  claim every entry: (Link, Epoch) {
+  claim every entry: (Link, Build) {
     if @stand_ins.has(entry) and not (old @stand_ins).has(entry) {
-      entry == (link, epoch) and every map: Network {
-        if @archive.shows(map, epoch) { forest_of(map.links).has(link) }
+      entry == (link, build) and every map: Network {
+        if @archive.shows(map, build) { forest_of(map.links).has(link) }
       }
     }
   }
 
-  if @archive.is_in_forest(link, epoch, chooser) { @stand_ins.add((link, epoch)) }
+  if @archive.is_in_forest(link, build, chooser) { @stand_ins.add((link, build)) }
 }
 
-pub fn Referee.approves(self, link: Link, epoch: Epoch) -> Bool {
+pub fn Referee.approves(self, link: Link, build: Build) -> Bool {
   // No link is first chosen at a price that has since risen, or from outside its build's forest.
-  claim if result and not @was_chosen_since(link, epoch) {
-    (@allows(link, epoch) or @stand_ins.has((link, epoch)))
+  claim if result and not @was_chosen_since(link, build) {
+    (@allows(link, build) or @stand_ins.has((link, build)))
       and if @rises.get(link.ends()) is some(rises) {
-        every rise in rises.all { rise.tick <= epoch or rise.price <= link.price }
+        every rise in rises.all { rise.tick <= build or rise.price <= link.price }
       }
   }
 
-  if @raised_price(link, epoch) is some(price) {
+  if @raised_price(link, build) is some(price) {
     // A site that lets a newcomer in goes by the newcomer's choice, and not by its own price.
-    if @was_chosen_since(link, epoch) { return true }
+    if @was_chosen_since(link, build) { return true }
     if price > link.price { return false }
   }
 
-  @allows(link, epoch) or @stand_ins.has((link, epoch))
+  @allows(link, build) or @stand_ins.has((link, build))
 }
 
-fn Referee.was_chosen_since(self, link: Link, epoch: Epoch) -> Bool {
-  @chosen.get(link.ends()) is some(latest) and latest >= epoch
+fn Referee.was_chosen_since(self, link: Link, build: Build) -> Bool {
+  @chosen.get(link.ends()) is some(latest) and latest >= build
 }
 
-pub fn Referee.witness_choice(edit self, link: Link, epoch: Epoch, chooser: Site) {
+pub fn Referee.witness_choice(edit self, link: Link, build: Build, chooser: Site) {
   // A wrong choice is never passed over, and a right one is never left out.
-  claim (old self).approves(link, epoch)
-  claim if @rises.is_empty() and @stand_ins.is_empty() { (old self).allows(link, epoch) }
-  claim @chosen.get(link.ends()) == max(epoch, (old @chosen).get(link.ends()) else epoch)
+  claim (old self).approves(link, build)
+  claim if @rises.is_empty() and @stand_ins.is_empty() { (old self).allows(link, build) }
+  claim @chosen.get(link.ends()) == max(build, (old @chosen).get(link.ends()) else build)
 
   // The referee never fills in a link for the sites, or forgets one that they chose.
   claim every other: Ends {
@@ -192,12 +193,12 @@ pub fn Referee.witness_choice(edit self, link: Link, epoch: Epoch, chooser: Site
   }
 
   // Even a link that's approved is checked for a cycle.
-  claim Holdings.choose(_, chooser, link, epoch) returned _
+  claim Holdings.choose(_, chooser, link, build) returned _
 
-  if not @approves(link, epoch) { panic("a site chose a link that isn't in the cheapest tree") }
-  @holdings.choose(chooser, link, epoch)
-  edit last = @chosen.get_or_insert(link.ends(), epoch)
-  last = max(last, epoch)
+  if not @approves(link, build) { panic("a site chose a link that isn't in the cheapest tree") }
+  @holdings.choose(chooser, link, build)
+  edit last = @chosen.get_or_insert(link.ends(), build)
+  last = max(last, build)
 }
 
 // If the link is added again, it hasn't been chosen, even if neither end was up to notice.
@@ -211,27 +212,27 @@ pub fn Referee.witness_cut(edit self, link: Link) {
   @holdings.release(link.low, link.high)
 }
 
-// `epoch` is the later of its ends' builds, since a link is given up once either has moved on.
-pub fn Referee.is_chosen_in(self, link: Link, epoch: Epoch) -> Bool {
-  @chosen.get(link.ends()) == epoch
+// `build` is the later of its ends' builds, since a link is given up once either has moved on.
+pub fn Referee.is_chosen_in(self, link: Link, build: Build) -> Bool {
+  @chosen.get(link.ends()) == build
 }
 
-// `epochs` has each site's build.
-fn Referee.is_chosen(self, link: Link, epochs: [Epoch]) -> Bool {
-  @is_chosen_in(link, max(epochs[link.low], epochs[link.high]))
+// `builds` has each site's build.
+fn Referee.is_chosen(self, link: Link, builds: [Build]) -> Bool {
+  @is_chosen_in(link, max(builds[link.low], builds[link.high]))
 }
 
 // The links that are still chosen, cheapest first. `map` is the network as it is now.
 pub fn Referee.final_links(
   self,
   map: Network,
-  epochs: [Epoch],
+  builds: [Build],
   progress: [Progress],
 ) -> List<Link> {
-  require epochs.size == map.site_count(), progress.size == map.site_count()
+  require builds.size == map.site_count(), progress.size == map.site_count()
   proved require @cheapest.links == forest_of(map.links)
   claim every link: Link {
-    result.has(link) == (map.links.has(link) and @is_chosen(link, epochs))
+    result.has(link) == (map.links.has(link) and @is_chosen(link, builds))
   }
 
   claim has_no_cycle(result)
@@ -248,18 +249,18 @@ pub fn Referee.final_links(
   }
 
   claim if not progress.has(:outdated) {
-    result == @cheapest.links.filter(link => @is_chosen(link, epochs))
+    result == @cheapest.links.filter(link => @is_chosen(link, builds))
   }
 
   for link in @cheapest.links {
     if (progress[link.low] == :finished or progress[link.high] == :finished)
-        and not @is_chosen(link, epochs) {
+        and not @is_chosen(link, builds) {
       panic("a site finished before its tree was complete")
     }
   }
 
-  right = @cheapest.links.filter(link => @is_chosen(link, epochs))
-  left_over = map.links.filter(link => @is_chosen(link, epochs) and not @since.has(link))
+  right = @cheapest.links.filter(link => @is_chosen(link, builds))
+  left_over = map.links.filter(link => @is_chosen(link, builds) and not @since.has(link))
   proof never_has_a_cycle(map.links, right)
   if left_over.is_empty() { return right }
   if left_over.any(link => progress[link.low] != :outdated or progress[link.high] != :outdated) {

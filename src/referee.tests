@@ -50,10 +50,10 @@ test "each build is held to the cheapest forest of its own time" {
   var referee = triangle()
   referee.revise(repriced(), 10)
   referee.revise(triangle_map(), 20)
-  epoch = each(0, 10, 20)
-  expect referee.allows(first, epoch)
-  expect referee.allows(second, epoch) == (epoch != 10)
-  expect referee.allows(third, epoch) == (epoch == 10)
+  build = each(0, 10, 20)
+  expect referee.allows(first, build)
+  expect referee.allows(second, build) == (build != 10)
+  expect referee.allows(third, build) == (build == 10)
 }
 
 test "an earlier build's link stays, at its new price, until it's cut or an end starts over" {
@@ -83,9 +83,9 @@ test "the referee stops a left-over link at a site that's up to date, or that cl
   ) fails tasks.StopReport { .. }
 }
 
-fn Referee.reconsider_all(edit self, epoch: Epoch) {
+fn Referee.reconsider_all(edit self, build: Build) {
   for link in [first, second, third] {
-    for price in [5, 9] { @reconsider(Link { ..link, price }, epoch, link.low) }
+    for price in [5, 9] { @reconsider(Link { ..link, price }, build, link.low) }
   }
 }
 

@@ -3,12 +3,12 @@ import ./agenda { Time }
 import ./changes { Change, Rise }
 import ./forest { forest_of, part_of }
 import ./forest_proofs { has_no_cycle, same_parts, spans_itself }
-import ./messages { Edge, Epoch, Fragment, Stamped }
+import ./messages { Edge, Build, Fragment, Stamped }
 import ./method { Action }
 import ./network { Ends, Link, Network, Price, Site, links_at }
 import ./node { Node }
 import ./referee { Progress, Referee }
-import ./script { Incident, Tick, changes_in, is_left_down, left_down }
+import ./script { Incident, changes_in, is_left_down, left_down }
 import ./station { Station }
 import ./switchboard { Switchboard }
 import ./transport { Conditions, News, Traffic, Transport }
@@ -49,12 +49,14 @@ type World {
   stations: List<Station>,
   transport: Transport,
   board: Switchboard = Switchboard(),
-  finished_at: List<Time?>,  // for each site, when it finished the build that it's in
+  finished_at: List<Time?>,    // for each site, when it finished the build that it's in
   pending: List<Change> = [],  // not in `map` yet: this tick's changes, and any rises before them
-  unheard: Map<Site, Tick> = Map(),  // the sites that have yet to start over, and in which build
-  unheard_rises: Map<Site, Tick> = Map(),  // those that have yet to learn of a rise, and its tick
-  rebuild_ends: List<Site> = [],  // the ends of this tick's changes, apart from rises
-  rise_ends: List<Site> = [],  // the ends of this tick's rises
+  // the sites that have yet to start over, and in which build
+  unheard: Map<Site, agenda.Tick> = Map(),
+  // those that have yet to learn of a rise, and its tick
+  unheard_rises: Map<Site, agenda.Tick> = Map(),
+  rebuild_ends: List<Site> = [],     // the ends of this tick's changes, apart from rises
+  rise_ends: List<Site> = [],        // the ends of this tick's rises
   own_links: List<List<Link>> = [],  // each site's links in `map`, once there has been a change
   standing: Set<Ends> = Set(),
   history: List<Entry> = [],
@@ -135,17 +137,17 @@ pub fn run(map: Network, incidents: [Incident], conditions: Conditions) -> Outco
     panic("the run missed a change")
   }
 
-  epochs = world.stations.map(station => station.epoch)
-  due = List<Epoch>.filled_by(epochs.size, site => world.unheard.get(site) else epochs[site])
+  builds = world.stations.map(station => station.build)
+  due = List<Build>.filled_by(builds.size, site => world.unheard.get(site) else builds[site])
   changed_at = last_changes(incidents, judge.cheapest.parts, due)
-  is_outdated = List.filled_by(epochs.size, site => epochs[site] < changed_at[site])
+  is_outdated = List.filled_by(builds.size, site => builds[site] < changed_at[site])
   finished_at = world.finish_times(incidents, is_outdated)
   is_finished = finished_at.map(time => time is not none)
-  progress = List.filled_by(epochs.size, site => progress_of(is_finished[site], is_outdated[site]))
+  progress = List.filled_by(builds.size, site => progress_of(is_finished[site], is_outdated[site]))
   judge.check_stalls(is_finished, is_down)
   Outcome {
     history: world.history,
-    links: judge.final_links(world.map, epochs, progress),
+    links: judge.final_links(world.map, builds, progress),
     parts: judge.cheapest.parts,
     finished_at,
     is_down,
@@ -176,13 +178,13 @@ table progress_of(is_finished: Bool, is_outdated: Bool) -> Progress {
 
 // For each site, the tick of the last change to a link of any site in its part, or else 0. `due`
 // has the build that each site is in or has yet to start, and a rise that's later doesn't count.
-fn last_changes(incidents: [Incident], parts: [Site], due: [Epoch]) -> List<Tick> {
+fn last_changes(incidents: [Incident], parts: [Site], due: [Build]) -> List<agenda.Tick> {
   claim result.size == parts.size
   claim if changes_in(incidents).is_empty() {
     every tick in result { tick == 0 }
   }
 
-  var latest = List<Tick>.filled(parts.size, 0)
+  var latest = List<agenda.Tick>.filled(parts.size, 0)
   for incident in incidents {
     :change(change) = incident.what else continue
     for site in change.ends() {
@@ -257,7 +259,7 @@ fn World.follow(edit self, news: News, edit judge: Referee) {
 }
 
 // A change goes in the history at once, but its ends are told only when the tick is settled.
-fn World.note(edit self, tick: Tick, change: Change, edit judge: Referee) {
+fn World.note(edit self, tick: agenda.Tick, change: Change, edit judge: Referee) {
   // Any link's repeat, or a spare link's rise, gets its line in the history, and calls on no site
   // to start over.
   claim if change is :reprice(link, price)
@@ -292,7 +294,7 @@ fn World.is_rise(self, link: Link, price: Price, judge: Referee) -> Bool {
 
 // This goes only by the choices that the link's own ends have announced.
 fn World.is_spare(self, link: Link, judge: Referee) -> Bool {
-  not judge.is_chosen_in(link, max(@stations[link.low].epoch, @stations[link.high].epoch))
+  not judge.is_chosen_in(link, max(@stations[link.low].build, @stations[link.high].build))
 }
 
 // The price is left at both ends now, so that one that's down finds it before it next acts.
@@ -307,7 +309,7 @@ fn World.raise(edit self, link: Link, rise: Rise, edit judge: Referee) {
 }
 
 // All of a tick's changes are made together, so that they share one build.
-fn World.settle(edit self, tick: Tick, edit judge: Referee) {
+fn World.settle(edit self, tick: agenda.Tick, edit judge: Referee) {
   proved require judge.knows(@map)
   claim judge.knows(@map)
 
@@ -329,7 +331,7 @@ fn World.settle(edit self, tick: Tick, edit judge: Referee) {
 }
 
 // This takes a pass over the whole network, so rises alone wait for the end of the run.
-fn World.update_map(edit self, tick: Tick, edit judge: Referee) {
+fn World.update_map(edit self, tick: agenda.Tick, edit judge: Referee) {
   claim judge.knows(@map)
 
   batch = replace(edit @pending, [])
@@ -383,9 +385,9 @@ fn World.wake(edit self, site: Site, edit judge: Referee) {
 fn World.deliver(edit self, site: Site, arrival: Edge, stamped: Stamped, edit judge: Referee) {
   edge = @board.inward(site, arrival)
   if @stations[site].is_early_question(edge, stamped) { @early_questions += 1 }
-  epoch = @stations[site].epoch
+  build = @stations[site].build
   actions = @stations[site].respond(edge, stamped)
-  if @stations[site].epoch != epoch {
+  if @stations[site].build != build {
     @board.fit(site, @own_links[site], @stations[site].node.state.links)
     @give_up_links(site)
   }
@@ -403,7 +405,7 @@ fn World.perform(edit self, site: Site, actions: [Action], edit judge: Referee) 
       :send(way, said) => Transport.send(
         from: site,
         edge: (old @board).outward(site, way),
-        message: Stamped { epoch: (old @stations)[site].epoch, message: said },
+        message: Stamped { build: (old @stations)[site].build, message: said },
       ) called
       :choose(edge) => links.get(edge) is some(own) and Referee.witness_choice(link: own) called
       else => true
@@ -414,15 +416,15 @@ fn World.perform(edit self, site: Site, actions: [Action], edit judge: Referee) 
     any action in actions { action is :choose(edge) and links.get(edge) == link }
   }
 
-  epoch = @stations[site].epoch
+  build = @stations[site].build
   for action in actions {
     match action {
       :send(edge, message) =>
-        @transport.send(site, @board.outward(site, edge), Stamped { epoch, message })
+        @transport.send(site, @board.outward(site, edge), Stamped { build, message })
       :choose(edge) => {
         link = @stations[site].node.state.links[edge]
-        if not judge.approves(link, epoch) { judge.reconsider(link, epoch, site) }
-        judge.witness_choice(link, epoch, site)
+        if not judge.approves(link, build) { judge.reconsider(link, build, site) }
+        judge.witness_choice(link, build, site)
       }
       :merge(edge, level) => {
         link = @stations[site].node.state.links[edge]
@@ -447,7 +449,7 @@ fn World.note_finish(edit self, site: Site) {
 
 // A request to connect may arrive after its sender has started over, and so given the link up.
 fn World.stand(edit self, link: Link, milestone: Milestone) {
-  if @stations[link.low].epoch != @stations[link.high].epoch { return }
+  if @stations[link.low].build != @stations[link.high].build { return }
   if not @standing.add(link.ends()) { panic("a link was made to stand twice") }
   @record(milestone)
 }

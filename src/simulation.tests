@@ -181,12 +181,12 @@ test "whenever changes come, each part with no site down finishes with the model
 
 // Read from the sites themselves: the links that one end holds, unless the other end has moved on
 // to a later build, or the link was cut after that build began.
-fn World.held_links(self, cut_at: Map<Ends, Tick>) -> List<Link> {
+fn World.held_links(self, cut_at: Map<Ends, agenda.Tick>) -> List<Link> {
   var held = Map<Ends, Link>()  // The two ends may have it at different prices.
   for site, station in @stations {
     for edge, link in station.node.state.links {
-      given_up_at = max(@stations[link.other_end(site)].epoch, cut_at.get(link.ends()) else 0)
-      if station.node.state.marks[edge] == :chosen and given_up_at <= station.epoch {
+      given_up_at = max(@stations[link.other_end(site)].build, cut_at.get(link.ends()) else 0)
+      if station.node.state.marks[edge] == :chosen and given_up_at <= station.build {
         held[link.ends()] = link
       }
     }
@@ -201,7 +201,7 @@ data Step { news: News, held_before: List<Link>, held_after: List<Link> }
 fn steps_of(map: Network, incidents: [Incident], conditions: Conditions) -> List<Step> {
   var world = World(map, incidents, conditions)
   var judge = Referee(world.map)
-  var cut_at = Map<Ends, Tick>(), held = List<Link>(), steps = List<Step>()
+  var cut_at = Map<Ends, agenda.Tick>(), held = List<Link>(), steps = List<Step>()
   while world.transport.next_news() is some(news) {
     if news is :changed(tick, change) {
       for link in change.severed() { cut_at[link.ends()] = tick }

@@ -1,26 +1,26 @@
 // A site that takes part in one build after another. Each build is a separate run of the method, on
-// the network as it was at the build's epoch, but for spare links' rises since. The ends of the
+// the network as it was at the build's tick, but for spare links' rises since. The ends of the
 // changed links start it, and the rest start over as its messages reach them. The method sends a
 // message over every link, and lets any sites wake first, so a rebuild reaches the whole part with
 // no message of its own.
 import ./changes { Rise }
-import ./messages { Edge, Epoch, Letter, Stamped }
+import ./messages { Edge, Build, Letter, Stamped }
 import ./method { Action, keeps_marks }
 import ./network { Ends, Link, Site, in_order, is_aligned }
 import ./node { Node }
 
 pub type Station {
-  pub readonly epoch: Epoch = 0,
+  pub readonly build: Build = 0,
   pub readonly node: Node,
   pub readonly rises: Map<Ends, Rise> = Map(),  // each link's latest, since the site last started
 }
   claim every method {
-    @node.state.site == (old @node).state.site and @epoch >= old @epoch
+    @node.state.site == (old @node).state.site and @build >= old @build
   }
 
   // Only a later build can make a level fall, or a link be given up.
   claim every method {
-    if @epoch == old @epoch {
+    if @build == old @build {
       @node.state.stage.fragment.level >= (old @node).state.stage.fragment.level
         and keeps_marks((old @node).state.marks, @node.state.marks)
     }
@@ -40,7 +40,7 @@ pub fn Station.new(take node: Node) -> Station { Station { node } }
 // Learns of a rise, and stays where it was in its build. `link` has the price from before.
 pub fn Station.raise(edit self, link: Link, rise: Rise) {
   spec was = (old @node).state
-  claim @epoch == old @epoch and @node.waiting == (old @node).waiting
+  claim @build == old @build and @node.waiting == (old @node).waiting
   claim @node.state.stage == was.stage and @node.state.marks == was.marks
   claim is_aligned(was.links, @node.state.links)
   claim every own: Link {
@@ -61,7 +61,7 @@ pub fn Station.latest_links(self) -> List<Link> { @node.state.links.map(link => 
 
 // Waking a site that's awake does nothing.
 pub fn Station.wake(edit self) -> List<Action> {
-  claim @epoch == old @epoch and last Node.wake returned done and done == result
+  claim @build == old @build and last Node.wake returned done and done == result
 
   // A site that was asleep keeps all of its links, at their latest prices.
   spec was = (old @node).state
@@ -82,18 +82,18 @@ pub fn Station.wake(edit self) -> List<Action> {
 
 // Forgets the last build, and wakes alone in a later one. `links` are the site's own, and any rise
 // since that build's tick is applied to them.
-pub fn Station.start_over(edit self, epoch: Epoch, take links: List<Link>) -> List<Action> {
-  require epoch > @epoch
+pub fn Station.start_over(edit self, build: Build, take links: List<Link>) -> List<Action> {
+  require build > @build
   proved require every link in links {
     link.low == @node.state.site or link.high == @node.state.site
   }
 
-  claim @epoch == epoch and last Node.wake returned done and done == result
+  claim @build == build and last Node.wake returned done and done == result
   claim if in_order(old links) and (old @rises).is_empty() { @node.state.links == old links }
   claim @rises.is_empty()
   claim every link in old links {
     @node.state.links.has(
-      if (old @rises).get(link.ends()) is some(rise) and rise.tick > epoch {
+      if (old @rises).get(link.ends()) is some(rise) and rise.tick > build {
         Link { ..link, price: rise.price }
       } else {
         link
@@ -102,11 +102,11 @@ pub fn Station.start_over(edit self, epoch: Epoch, take links: List<Link>) -> Li
   }
 
   for edit link in links {
-    if @rises.get(link.ends()) is some(rise) and rise.tick > epoch { link.price = rise.price }
+    if @rises.get(link.ends()) is some(rise) and rise.tick > build { link.price = rise.price }
   }
 
   @rises.clear()
-  @epoch = epoch
+  @build = build
   @node = Node(@node.state.site, links)
   @node.wake()
 }
@@ -143,16 +143,16 @@ fn asks_to_connect(actions: [Action]) -> Bool {
 }
 
 fn Station.receive(edit self, edge: Edge, stamped: Stamped) -> List<Action> {
-  claim @epoch == max(old @epoch, stamped.epoch)
+  claim @build == max(old @build, stamped.build)
 
   // A message of an earlier build has no effect. The method gets any other, and all that it asks
   // for is passed on.
-  claim if stamped.epoch < old @epoch {
+  claim if stamped.build < old @build {
     result.is_empty() and identical(self, old self)
   } else {
     last Node.receive(_, letter) returned done
       and letter.message == stamped.message
-      and (letter.edge == edge or stamped.epoch > old @epoch)
+      and (letter.edge == edge or stamped.build > old @build)
       and @node.state.links.get(letter.edge)?.ends() == (old @node).state.links.get(edge)?.ends()
       and done.size <= result.size
       and result[result.size - done.size..] == done
@@ -161,19 +161,19 @@ fn Station.receive(edit self, edge: Edge, stamped: Stamped) -> List<Action> {
   claim every Station.start_over returned done { done.is_prefix_of(result) }
 
   // A later build gets the raised prices, however long ago it was called for.
-  claim if stamped.epoch > old @epoch {
+  claim if stamped.build > old @build {
     every link in (old @node).state.links { @node.state.links.has((old self).latest(link)) }
   } else {
     @node.state.links == (old @node).state.links
   }
 
-  if stamped.epoch < @epoch { return [] }
+  if stamped.build < @build { return [] }
   letter = Letter { edge, message: stamped.message }
-  if stamped.epoch == @epoch { return @node.receive(letter) }
+  if stamped.build == @build { return @node.receive(letter) }
 
   // Starting over with raised prices may move the link to another edge.
   ends = @node.state.links[edge].ends()
-  waking = @start_over(stamped.epoch, @latest_links())
+  waking = @start_over(stamped.build, @latest_links())
   moved =
     @node.state.links.find_where(link => link.ends() == ends) else panic("a site keeps its links")
   waking + @node.receive(Letter { ..letter, edge: moved })
@@ -181,6 +181,6 @@ fn Station.receive(edit self, edge: Edge, stamped: Stamped) -> List<Action> {
 
 // A site that has to start over first is then at level 0, which is below any asker's.
 pub fn Station.is_early_question(self, edge: Edge, stamped: Stamped) -> Bool {
-  if stamped.message is not :question(_) or stamped.epoch < @epoch { return false }
-  stamped.epoch > @epoch or @node.state.stage.must_wait(Letter { edge, message: stamped.message })
+  if stamped.message is not :question(_) or stamped.build < @build { return false }
+  stamped.build > @build or @node.state.stage.must_wait(Letter { edge, message: stamped.message })
 }

@@ -5,8 +5,8 @@ const to_0 = Link { price: 1, low: 0, high: 1 }
 const to_2 = Link { price: 5, low: 1, high: 2 }
 const pair = Fragment { level: 1, core: to_0 }
 
-fn Station.hear(edit self, edge: Edge, epoch: Epoch, message: Message) -> List<Action> {
-  @respond(edge, Stamped { epoch, message })
+fn Station.hear(edit self, edge: Edge, build: Build, message: Message) -> List<Action> {
+  @respond(edge, Stamped { build, message })
 }
 
 // Site 1, once it has merged with site 0 in the first build.
@@ -29,13 +29,13 @@ test "a later build's message makes a site start over, and is then handled" {
   var station = merged_station()
   expect station.hear(0, 7, :connect(0))
     == [:choose(0), :send(0, :connect(0)), :send(0, :initiate(pair, true))]
-  expect station.epoch == 7
+  expect station.build == 7
 }
 
 test "a question counts as early just when it's kept waiting" {
   var station = merged_station()
   question = Stamped {
-    epoch: each(0, 7, 9),
+    build: each(0, 7, 9),
     message: :question(Fragment { ..pair, level: each(1, 2) }),
   }
 
@@ -49,7 +49,7 @@ test "a site wakes with the prices that rose while it was asleep" {
   var station = Station(Node(1, [to_0, to_2]))
   station.raise(to_0, Rise { tick: 3, price: 6 })
   expect station.wake() == [:choose(0), :send(0, :connect(0))]
-  expect station.node.state.links == [to_2, Link { ..to_0, price: 6 }] and station.epoch == 0
+  expect station.node.state.links == [to_2, Link { ..to_0, price: 6 }] and station.build == 0
 }
 
 test "a site starts over with its raised prices, even in a build from before they rose" {
@@ -89,13 +89,13 @@ test "a site rebuilds rather than connect over a link that won at its old price"
   var station = overtaken_station(9)
   rival = Link { price: 6, low: 0, high: 2 }
   expect station.hear(0, 0, :report(rival)) == [:choose(0), :send(0, :connect(0))]
-  expect station.epoch == 8 and station.node.state.links == [to_0, Link { ..to_2, price: 9 }]
+  expect station.build == 8 and station.node.state.links == [to_0, Link { ..to_2, price: 9 }]
 }
 
 test "a site goes on if its raised link loses even at the old price" {
   var station = overtaken_station(9)
   expect station.hear(0, 0, :report(Link { price: 4, low: 0, high: 2 })) == []
-  expect station.epoch == 0
+  expect station.build == 0
 }
 
 test "a site connects over a link whose price was only repeated" {

@@ -3,7 +3,7 @@ import ./prices
 import ./samples { random_outages }
 import ./script
 
-fn nth(number: Size) -> Stamped { Stamped { epoch: number, message: :connect(number) } }
+fn nth(number: Size) -> Stamped { Stamped { build: number, message: :connect(number) } }
 
 // Site 0 sends five messages to site 2, which is its dearer link and site 2's cheaper one.
 fn sending(conditions: Conditions, incidents: Str = "") -> Transport {
