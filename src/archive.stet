@@ -8,7 +8,7 @@ import ./forest_proofs { no_way_out, settles_ties }
 import ./messages { Build }
 import ./network { Link, Network, Price, Site, comes_before, link_between }
 
-// A change other than a rise to the link to `other`, and the price that it had, if it was there.
+// A change other than a notice to the link to `other`, and the price that it had, if it was there.
 data Revision { tick: Tick, other: Site, was: Price? }
 
 // One site's links.
@@ -55,7 +55,7 @@ pub fn Archive.new(map: Network) -> Archive {
 
 pub fn Archive.raise(edit self, link: Link, price: Price) { @set_price(link, price) }
 
-// Records a change that isn't a rise.
+// Records a change that isn't a notice.
 pub fn Archive.revise(edit self, tick: Tick, change: Change) {
   match change {
     :add(link) => @revise_link(tick, link, link.price)

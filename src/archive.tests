@@ -4,8 +4,8 @@ import ./network { Ends }
 import ./samples { model_forest, random_network, random_script }
 import ./script { Incident, changes_in }
 
-// Whether a higher price is a rise depends on the sites, so here it's one at even ticks.
-fn is_rise(incident: Incident) -> Bool {
+// Whether a higher price is a notice depends on the sites, so here it's one at even ticks.
+fn is_notice(incident: Incident) -> Bool {
   incident.what is :change(:reprice(link, price)) and price >= link.price and incident.tick % 2 == 0
 }
 
@@ -16,7 +16,7 @@ fn model_links(map: Network, incidents: [Incident], build: Build) -> List<Link> 
     :change(change) = incident.what else continue
     revised.extend(change.severed().map(link => link.ends()))
     :reprice(link, price) = change else continue
-    if not is_rise(incident) { revised.add(link.ends()) }
+    if not is_notice(incident) { revised.add(link.ends()) }
     if not revised.has(link.ends()) and links.find(link) is some(at) { links[at].price = price }
   }
 
@@ -33,10 +33,10 @@ test "any build's forest is the model's, however much has changed since" (seed: 
     if change is :add(link) { candidates.add(link) }
     if change is :reprice(link, price) {
       candidates.add(Link { ..link, price })
-      if is_rise(incident) { archive.raise(link, price) }
+      if is_notice(incident) { archive.raise(link, price) }
     }
 
-    if not is_rise(incident) { archive.revise(incident.tick, change) }
+    if not is_notice(incident) { archive.revise(incident.tick, change) }
   }
 
   for build in Set.of(incidents.map(incident => incident.tick) + [0]) {

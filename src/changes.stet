@@ -9,9 +9,10 @@ pub type Change =
   | cut(Link)
   | retire(Site, links: List<Link>)  // all of the site's links, in order of their ends
 
-// A spare link's higher price, or any link's repeated one. It calls for no rebuild, since a link
-// that was rightly chosen stays right when others get dearer.
-pub data Rise { tick: Tick, price: Price }
+// A price that a link's ends only have to learn: a spare link's higher one (a rise), or any link's
+// unchanged one (a repeat). It calls for no rebuild, since a link that was rightly chosen stays
+// right when others get dearer.
+pub data Notice { tick: Tick, price: Price }
 
 // The links whose ends this change disconnects.
 pub fn Change.severed(self) -> List<Link> {

@@ -134,7 +134,8 @@ pub fn State.handle(edit self, letter: Letter, edit actions: List<Action>) {
   }
 }
 
-// Takes up a link's higher price, unless it has been tested or would move to another edge.
+// Takes up a link's higher price, unless it has been tested or would move to another edge. The same
+// price changes nothing.
 pub fn State.raise(edit self, link: Link, price: Price) {
   require price >= link.price
   claim is_aligned(old @links, @links) and identical(self, State { ..old self, links: @links })

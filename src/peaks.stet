@@ -1,11 +1,11 @@
 // One link's rises, kept so that the highest since any tick is quick to find.
 import ./agenda { Tick }
-import ./changes { Rise }
+import ./changes { Notice }
 import ./network { Price }
 
 pub type Peaks {
-  unbeaten: List<Rise> = [],  // those that are higher than every later one
-  pub readonly all: ProofOnly<List<Rise>> = proof_only([]),
+  unbeaten: List<Notice> = [],  // those that are higher than every later one
+  pub readonly all: ProofOnly<List<Notice>> = proof_only([]),
 }
   claim every peak in @unbeaten { @all.has(peak) }
   claim every rise in @all {
@@ -20,7 +20,7 @@ pub type Peaks {
 
 pub fn Peaks.new() -> Peaks { Peaks {} }
 
-pub fn Peaks.add(edit self, rise: Rise) {
+pub fn Peaks.add(edit self, rise: Notice) {
   require rise.tick >= (@unbeaten.last()?.tick else 0)
   claim @all == old @all + [rise]
 
@@ -42,11 +42,11 @@ pub fn Peaks.highest_after(self, tick: Tick) -> Price? {
 }
 
 test "the highest rise after a tick is found, even among ties" (steps: List<(Bool, u8)>) {
-  var peaks = Peaks(), rises = List<Rise>(), tick = 1
+  var peaks = Peaks(), rises = List<Notice>(), tick = 1
   for (is_later, price) in steps {
     if is_later { tick += 1 }
-    rises.push(Rise { tick, price })
-    peaks.add(Rise { tick, price })
+    rises.push(Notice { tick, price })
+    peaks.add(Notice { tick, price })
   }
 
   for build in 0..=tick {

@@ -2,7 +2,7 @@
 // choice. Nothing that it works out from the map reaches a site.
 import ./agenda { Tick }
 import ./archive { Archive }
-import ./changes { Change, Rise }
+import ./changes { Change, Notice }
 import ./forest { Forest, forest_of, part_of }
 import ./forest_proofs { has_no_cycle, never_has_a_cycle }
 import ./holdings { Holdings }
@@ -126,16 +126,16 @@ spec fn covers(past: Map<Link, List<Term>>, link: Link, build: Build) -> Bool {
   past.get(link) is some(terms) and terms.any(term => term.from <= build < term.until)
 }
 
-// This is for any change but a rise.
+// This is for any change but a notice.
 pub fn Referee.witness_change(edit self, tick: Tick, change: Change) {
   @archive.revise(tick, change)
 }
 
 // A repeat is left out, since it gives `approves` no reason to let a choice off.
-pub fn Referee.witness_rise(edit self, link: Link, rise: Rise) {
-  if rise.price == link.price { return }
-  @archive.raise(link, rise.price)
-  @rises.get_or_insert(link.ends(), Peaks()).add(rise)
+pub fn Referee.witness_notice(edit self, link: Link, notice: Notice) {
+  if notice.price == link.price { return }
+  @archive.raise(link, notice.price)
+  @rises.get_or_insert(link.ends(), Peaks()).add(notice)
 }
 
 // The highest price that a rise has given the link since this build's tick.

@@ -91,7 +91,7 @@ fn Referee.reconsider_all(edit self, build: Build) {
 
 test "after a rise, a build is held to the forest of the raised prices" {
   var referee = triangle()
-  referee.witness_rise(second, Rise { tick: 10, price: 9 })
+  referee.witness_notice(second, Notice { tick: 10, price: 9 })
   referee.reconsider_all(0)
   expect referee.approves(first, 0) and referee.approves(third, 0)
   expect not referee.approves(Link { ..second, price: each(5, 9) }, 0)
@@ -100,9 +100,9 @@ test "after a rise, a build is held to the forest of the raised prices" {
 test "a repeated price, or a rise from before the build, lets no other link in" {
   var referee = triangle()
   if each(true, false) {
-    referee.witness_rise(second, Rise { tick: 30, price: 5 })
+    referee.witness_notice(second, Notice { tick: 30, price: 5 })
   } else {
-    referee.witness_rise(second, Rise { tick: 20, price: 9 })
+    referee.witness_notice(second, Notice { tick: 20, price: 9 })
     referee.witness_change(20, :reprice(Link { ..second, price: 9 }, 5))
   }
 
@@ -112,7 +112,7 @@ test "a repeated price, or a rise from before the build, lets no other link in" 
 
 test "a site may let a newcomer in at the old price, once the newcomer has chosen at the new" {
   var referee = triangle()
-  for link in [second, third] { referee.witness_rise(link, Rise { tick: 10, price: 9 }) }
+  for link in [second, third] { referee.witness_notice(link, Notice { tick: 10, price: 9 }) }
   referee.reconsider_all(0)
   expect not referee.approves(second, 0)
   referee.witness_choice(Link { ..second, price: 9 }, 0, 0)
@@ -123,7 +123,7 @@ test "repeating a link that a later build has chosen doesn't let it into an earl
   var referee = triangle()
   referee.revise(repriced(), 10)
   referee.witness_choice(third, 10, 1)
-  referee.witness_rise(third, Rise { tick: 20, price: 5 })
+  referee.witness_notice(third, Notice { tick: 20, price: 5 })
   expect not referee.approves(third, 0)
 }
 
@@ -131,7 +131,7 @@ test "the referee stops a cycle in one build, though a rise has had each of its 
   sim.allow_panics(1)
   var referee = triangle()
   for link in [first, second] { referee.witness_choice(link, 0, 0) }
-  referee.witness_rise(second, Rise { tick: 10, price: 9 })
+  referee.witness_notice(second, Notice { tick: 10, price: 9 })
   referee.reconsider_all(0)
   expect referee.approves(third, 0)
   expect tasks.isolated(() => {

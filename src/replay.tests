@@ -1,4 +1,4 @@
-// Checks a run's history, for the tests of rebuilds and of rises.
+// Checks a run's history, for the tests of rebuilds and of notices.
 import ./network { Ends, Link, Network }
 import ./report
 import ./samples { model_forest }

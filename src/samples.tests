@@ -96,7 +96,7 @@ pub fn random_script(edit rng: random.Rng, map: Network) -> Story {
   for _ in 0..rng.below(24) {
     while has_rises and rng.below(3) > 0 {
       tick += rng.below(4)
-      story.add_rise(edit rng, tick)
+      story.add_rise_or_repeat(edit rng, tick)
     }
 
     tick += rng.below([1, 2, 8, 60, 600][rng.below(5)])
@@ -133,7 +133,7 @@ fn Story.crash_or_recover(edit self, tick: Int, site: Site) {
   }
 }
 
-fn Story.add_rise(edit self, edit rng: random.Rng, tick: Int) {
+fn Story.add_rise_or_repeat(edit self, edit rng: random.Rng, tick: Int) {
   if @links.is_empty() { return }
   was = @links.remove(rng.below(@links.size))
   price = was.price + rng.below([3, 1000][rng.below(2)])

@@ -1,6 +1,6 @@
 // Runs a station at each site of a network until nothing more can happen.
 import ./agenda { Time }
-import ./changes { Change, Rise }
+import ./changes { Change, Notice }
 import ./forest { forest_of, part_of }
 import ./forest_proofs { has_no_cycle, same_parts, spans_itself }
 import ./messages { Edge, Build, Fragment, Stamped }
@@ -50,13 +50,13 @@ type World {
   transport: Transport,
   board: Switchboard = Switchboard(),
   finished_at: List<Time?>,    // for each site, when it finished the build that it's in
-  pending: List<Change> = [],  // not in `map` yet: this tick's changes, and any rises before them
+  pending: List<Change> = [],  // not in `map` yet: this tick's changes, and any notices before them
   // the sites that have yet to start over, and in which build
   unheard: Map<Site, agenda.Tick> = Map(),
-  // those that have yet to learn of a rise, and its tick
-  unheard_rises: Map<Site, agenda.Tick> = Map(),
-  rebuild_ends: List<Site> = [],     // the ends of this tick's changes, apart from rises
-  rise_ends: List<Site> = [],        // the ends of this tick's rises
+  // those that have yet to learn of a notice, and its tick
+  unheard_notices: Map<Site, agenda.Tick> = Map(),
+  rebuild_ends: List<Site> = [],     // the ends of this tick's changes, apart from notices
+  notice_ends: List<Site> = [],      // the ends of this tick's notices
   own_links: List<List<Link>> = [],  // each site's links in `map`, once there has been a change
   standing: Set<Ends> = Set(),
   history: List<Entry> = [],
@@ -177,7 +177,7 @@ table progress_of(is_finished: Bool, is_outdated: Bool) -> Progress {
 }
 
 // For each site, the tick of the last change to a link of any site in its part, or else 0. `due`
-// has the build that each site is in or has yet to start, and a rise that's later doesn't count.
+// has the build that each site is in or has yet to start, and a later notice doesn't count.
 fn last_changes(incidents: [Incident], parts: [Site], due: [Build]) -> List<agenda.Tick> {
   claim result.size == parts.size
   claim if changes_in(incidents).is_empty() {
@@ -241,8 +241,8 @@ fn World.follow(edit self, news: News, edit judge: Referee) {
     :crashed(site) => @record(:crash(site))
     :recovered(site) => {
       @record(:recovery(site))
-      if @unheard_rises.get(site) is some(tick) and tick < @transport.now() {
-        @unheard_rises.swap_remove(site)
+      if @unheard_notices.get(site) is some(tick) and tick < @transport.now() {
+        @unheard_notices.swap_remove(site)
       }
 
       match @unheard.get(site) {
@@ -275,8 +275,8 @@ fn World.note(edit self, tick: agenda.Tick, change: Change, edit judge: Referee)
   for site in change.ends() { @finished_at[site] = none }
   if tick == 0 { return }
   @pending.push(change)
-  if change is :reprice(link, price) and @is_rise(link, price, judge) {
-    return @raise(link, Rise { tick, price }, edit judge)
+  if change is :reprice(link, price) and @is_notice(link, price, judge) {
+    return @give_notice(link, Notice { tick, price }, edit judge)
   }
 
   judge.witness_change(tick, change)
@@ -288,7 +288,7 @@ fn World.note(edit self, tick: agenda.Tick, change: Change, edit judge: Referee)
   }
 }
 
-fn World.is_rise(self, link: Link, price: Price, judge: Referee) -> Bool {
+fn World.is_notice(self, link: Link, price: Price, judge: Referee) -> Bool {
   price == link.price or (price > link.price and @is_spare(link, judge))
 }
 
@@ -298,13 +298,13 @@ fn World.is_spare(self, link: Link, judge: Referee) -> Bool {
 }
 
 // The price is left at both ends now, so that one that's down finds it before it next acts.
-fn World.raise(edit self, link: Link, rise: Rise, edit judge: Referee) {
+fn World.give_notice(edit self, link: Link, notice: Notice, edit judge: Referee) {
   if @own_links.is_empty() { @own_links = links_by_site(@map) }
-  judge.witness_rise(link, rise)
+  judge.witness_notice(link, notice)
   for site in [link.low, link.high] {
-    @stations[site].raise(link, rise)
-    @unheard_rises[site] = rise.tick
-    @rise_ends.push(site)
+    @stations[site].take_notice(link, notice)
+    @unheard_notices[site] = notice.tick
+    @notice_ends.push(site)
   }
 }
 
@@ -313,7 +313,7 @@ fn World.settle(edit self, tick: agenda.Tick, edit judge: Referee) {
   proved require judge.knows(@map)
   claim judge.knows(@map)
 
-  // Rises alone cost no message and no drop.
+  // Notices alone cost no message and no drop.
   claim if (old @rebuild_ends).is_empty() {
     @history == old @history and @transport.traffic == (old @transport).traffic
   }
@@ -323,14 +323,14 @@ fn World.settle(edit self, tick: agenda.Tick, edit judge: Referee) {
     if not @transport.is_down[site] { @tell(site, edit judge) }
   }
 
-  for site in replace(edit @rise_ends, []) {
+  for site in replace(edit @notice_ends, []) {
     if @transport.is_down[site] { continue }
-    @unheard_rises.swap_remove(site)
+    @unheard_notices.swap_remove(site)
     @note_finish(site)
   }
 }
 
-// This takes a pass over the whole network, so rises alone wait for the end of the run.
+// This takes a pass over the whole network, so notices alone wait for the end of the run.
 fn World.update_map(edit self, tick: agenda.Tick, edit judge: Referee) {
   claim judge.knows(@map)
 
@@ -348,7 +348,7 @@ fn World.update_map(edit self, tick: agenda.Tick, edit judge: Referee) {
     }
 
     if @unheard.has(site) { continue }
-    if station.rises.is_empty() and station.node.state.links == own_links[site] { continue }
+    if station.notices.is_empty() and station.node.state.links == own_links[site] { continue }
     if Set.of(station.latest_links()) != Set.of(own_links[site]) {
       panic("a site's links or prices aren't the network's")
     }
@@ -373,9 +373,9 @@ fn World.tell(edit self, site: Site, edit judge: Referee) {
 }
 
 fn World.wake(edit self, site: Site, edit judge: Referee) {
-  has_rises = not @stations[site].rises.is_empty()
+  has_notices = not @stations[site].notices.is_empty()
   actions = @stations[site].wake()
-  if has_rises {
+  if has_notices {
     @board.fit(site, @own_links[site], @stations[site].node.state.links)
   }
 
@@ -441,7 +441,7 @@ fn World.perform(edit self, site: Site, actions: [Action], edit judge: Referee) 
 }
 
 fn World.note_finish(edit self, site: Site) {
-  if @unheard_rises.has(site) { return }
+  if @unheard_notices.has(site) { return }
   if @stations[site].node.is_finished() and @finished_at[site] is none {
     @finished_at[site] = @transport.now()
   }

@@ -233,7 +233,7 @@ test "chosen links never form a cycle, even while sites are in different builds"
 
 // For each of the script's changes, whether it repeats a link's price, or raises that of one that
 // no site holds at its turn.
-fn find_rises(map: Network, incidents: [Incident], conditions: Conditions) -> List<Bool> {
+fn find_notices(map: Network, incidents: [Incident], conditions: Conditions) -> List<Bool> {
   steps_of(map, incidents, conditions).filter_map(step => {
     :changed(_, change) = step.news else return none
     :reprice(link, price) = change else return some(false)
@@ -242,7 +242,7 @@ fn find_rises(map: Network, incidents: [Incident], conditions: Conditions) -> Li
   })
 }
 
-test "a site counts as finished only since its part's last change, or a rise of its own" (
+test "a site counts as finished only since its part's last change, or a notice of its own" (
   seed: Int,
 ) {
   var rng = random.new(seed)
@@ -250,7 +250,7 @@ test "a site counts as finished only since its part's last change, or a rise of 
   story = random_script(edit rng, map)
   conditions = Conditions { ..rough, max_delay: 2, seed }
   outcome = run(map, story.incidents, conditions)
-  is_rise = find_rises(map, story.incidents, conditions)
+  is_notice = find_notices(map, story.incidents, conditions)
   for at, incident in story.incidents.filter(line => line.what is :change(_)) {
     links: List<Link> = match incident.what {
       :change(:add(link) | :reprice(link, _) | :cut(link)) => [link]
@@ -260,7 +260,7 @@ test "a site counts as finished only since its part's last change, or a rise of 
 
     ends = links.flat_map(link => [link.low, link.high])
     for site, part in outcome.parts {
-      is_touched = if is_rise[at] {
+      is_touched = if is_notice[at] {
         ends.has(site)
       } else {
         ends.any(end => outcome.parts[end] == part)

@@ -3,7 +3,7 @@
 // changed links start it, and the rest start over as its messages reach them. The method sends a
 // message over every link, and lets any sites wake first, so a rebuild reaches the whole part with
 // no message of its own.
-import ./changes { Rise }
+import ./changes { Notice }
 import ./messages { Edge, Build, Letter, Stamped }
 import ./method { Action, keeps_marks }
 import ./network { Ends, Link, Site, in_order, is_aligned }
@@ -12,7 +12,8 @@ import ./node { Node }
 pub type Station {
   pub readonly build: Build = 0,
   pub readonly node: Node,
-  pub readonly rises: Map<Ends, Rise> = Map(),  // each link's latest, since the site last started
+  // each link's latest, since the site last started
+  pub readonly notices: Map<Ends, Notice> = Map(),
 }
   claim every method {
     @node.state.site == (old @node).state.site and @build >= old @build
@@ -28,33 +29,33 @@ pub type Station {
 
   claim every method except [start_over] { @node.state.links.size == (old @node).state.links.size }
 
-  // Without a rise, a site's links stay just as they were given.
-  claim every method except [start_over, raise] {
-    if (old @rises).is_empty() {
-      @rises.is_empty() and @node.state.links == (old @node).state.links
+  // Without a notice, a site's links stay just as they were given.
+  claim every method except [start_over, take_notice] {
+    if (old @notices).is_empty() {
+      @notices.is_empty() and @node.state.links == (old @node).state.links
     }
   }
 
 pub fn Station.new(take node: Node) -> Station { Station { node } }
 
-// Learns of a rise, and stays where it was in its build. `link` has the price from before.
-pub fn Station.raise(edit self, link: Link, rise: Rise) {
+// Learns a link's price, and stays where it was in its build. `link` has the price from before.
+pub fn Station.take_notice(edit self, link: Link, notice: Notice) {
   spec was = (old @node).state
   claim @build == old @build and @node.waiting == (old @node).waiting
   claim @node.state.stage == was.stage and @node.state.marks == was.marks
   claim is_aligned(was.links, @node.state.links)
   claim every own: Link {
     @latest(own).price
-      == if own.ends() == link.ends() { rise.price } else { (old self).latest(own).price }
+      == if own.ends() == link.ends() { notice.price } else { (old self).latest(own).price }
   }
 
-  @rises[link.ends()] = rise
-  @node.raise(link, rise.price)
+  @notices[link.ends()] = notice
+  @node.raise(link, notice.price)
 }
 
 // One of the site's links, at the last price that it has learned.
 pub fn Station.latest(self, link: Link) -> Link {
-  Link { ..link, price: @rises.get(link.ends())?.price else link.price }
+  Link { ..link, price: @notices.get(link.ends())?.price else link.price }
 }
 
 pub fn Station.latest_links(self) -> List<Link> { @node.state.links.map(link => @latest(link)) }
@@ -71,17 +72,17 @@ pub fn Station.wake(edit self) -> List<Action> {
     @node.state.links == was.links
   }
 
-  if @node.state.stage.phase == :asleep and not @rises.is_empty() {
+  if @node.state.stage.phase == :asleep and not @notices.is_empty() {
     if not @node.waiting.is_empty() { panic("a site heard a message before it started") }
     @node = Node(@node.state.site, @latest_links())
-    @rises.clear()
+    @notices.clear()
   }
 
   @node.wake()
 }
 
-// Forgets the last build, and wakes alone in a later one. `links` are the site's own, and any rise
-// since that build's tick is applied to them.
+// Forgets the last build, and wakes alone in a later one. `links` are the site's own, and any
+// notice since that build's tick is applied to them.
 pub fn Station.start_over(edit self, build: Build, take links: List<Link>) -> List<Action> {
   require build > @build
   proved require every link in links {
@@ -89,12 +90,12 @@ pub fn Station.start_over(edit self, build: Build, take links: List<Link>) -> Li
   }
 
   claim @build == build and last Node.wake returned done and done == result
-  claim if in_order(old links) and (old @rises).is_empty() { @node.state.links == old links }
-  claim @rises.is_empty()
+  claim if in_order(old links) and (old @notices).is_empty() { @node.state.links == old links }
+  claim @notices.is_empty()
   claim every link in old links {
     @node.state.links.has(
-      if (old @rises).get(link.ends()) is some(rise) and rise.tick > build {
-        Link { ..link, price: rise.price }
+      if (old @notices).get(link.ends()) is some(notice) and notice.tick > build {
+        Link { ..link, price: notice.price }
       } else {
         link
       }
@@ -102,10 +103,12 @@ pub fn Station.start_over(edit self, build: Build, take links: List<Link>) -> Li
   }
 
   for edit link in links {
-    if @rises.get(link.ends()) is some(rise) and rise.tick > build { link.price = rise.price }
+    if @notices.get(link.ends()) is some(notice) and notice.tick > build {
+      link.price = notice.price
+    }
   }
 
-  @rises.clear()
+  @notices.clear()
   @build = build
   @node = Node(@node.state.site, links)
   @node.wake()
@@ -133,9 +136,9 @@ pub fn Station.respond(edit self, edge: Edge, stamped: Stamped) -> List<Action> 
 
   actions = @receive(edge, stamped)
   link = @node.state.way_out() else return actions
-  rise = @rises.get(link.ends()) else return actions
-  if rise.price <= link.price or not asks_to_connect(actions) { return actions }
-  @start_over(rise.tick, @latest_links())
+  notice = @notices.get(link.ends()) else return actions
+  if notice.price <= link.price or not asks_to_connect(actions) { return actions }
+  @start_over(notice.tick, @latest_links())
 }
 
 fn asks_to_connect(actions: [Action]) -> Bool {

@@ -47,14 +47,14 @@ test "a question counts as early just when it's kept waiting" {
 
 test "a site wakes with the prices that rose while it was asleep" {
   var station = Station(Node(1, [to_0, to_2]))
-  station.raise(to_0, Rise { tick: 3, price: 6 })
+  station.take_notice(to_0, Notice { tick: 3, price: 6 })
   expect station.wake() == [:choose(0), :send(0, :connect(0))]
   expect station.node.state.links == [to_2, Link { ..to_0, price: 6 }] and station.build == 0
 }
 
 test "a site starts over with its raised prices, even in a build from before they rose" {
   var station = merged_station()
-  station.raise(to_2, Rise { tick: 8, price: 6 })
+  station.take_notice(to_2, Notice { tick: 8, price: 6 })
   _ = if each(true, false) {
     station.hear(0, each(7, 8, 9), :connect(0))
   } else {
@@ -66,14 +66,14 @@ test "a site starts over with its raised prices, even in a build from before the
 
 test "a rise doesn't outlast a later price" {
   var station = merged_station()
-  station.raise(to_2, Rise { tick: 8, price: 6 })
+  station.take_notice(to_2, Notice { tick: 8, price: 6 })
   _ = station.start_over(each(8, 9), [to_0, to_2])
   expect station.latest_links() == [to_0, to_2]
 }
 
 test "a site that's searching reports a raised price, if the link keeps its place" {
   var station = merged_station()
-  station.raise(to_2, Rise { tick: 8, price: 6 })
+  station.take_notice(to_2, Notice { tick: 8, price: 6 })
   expect station.hear(1, 0, :accept) == [:send(0, :report(Link { ..to_2, price: 6 }))]
 }
 
@@ -81,7 +81,7 @@ test "a site that's searching reports a raised price, if the link keeps its plac
 fn overtaken_station(price: Int) -> Station {
   var station = merged_station()
   expect station.hear(1, 0, :accept) == [:send(0, :report(to_2))]
-  station.raise(to_2, Rise { tick: 8, price })
+  station.take_notice(to_2, Notice { tick: 8, price })
   station
 }
 
@@ -105,7 +105,7 @@ test "a site connects over a link whose price was only repeated" {
 
 test "the message that makes a site start over keeps its link, though a rise has moved it" {
   var station = Station(Node(1, [to_0, to_2]))
-  station.raise(to_0, Rise { tick: 3, price: 6 })
+  station.take_notice(to_0, Notice { tick: 3, price: 6 })
   offer = Message.initiate(Fragment { level: 1, core: to_2 }, true)
   expect station.hear(1, 7, :connect(0)).last() == Action.send(0, offer)
 }
