@@ -53,10 +53,10 @@ pub fn Archive.new(map: Network) -> Archive {
   archive
 }
 
-pub fn Archive.raise(edit self, link: Link, price: Price) { @set_price(link, price) }
+pub fn Archive.record_rise(edit self, link: Link, price: Price) { @set_price(link, price) }
 
-// Records a change that isn't a notice.
-pub fn Archive.revise(edit self, tick: Tick, change: Change) {
+// This is for any change but a notice.
+pub fn Archive.record_change(edit self, tick: Tick, change: Change) {
   match change {
     :add(link) => @revise_link(tick, link, link.price)
     :reprice(link, price) => @revise_link(tick, link, price)

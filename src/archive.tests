@@ -33,10 +33,10 @@ test "any build's forest is the model's, however much has changed since" (seed: 
     if change is :add(link) { candidates.add(link) }
     if change is :reprice(link, price) {
       candidates.add(Link { ..link, price })
-      if is_notice(incident) { archive.raise(link, price) }
+      if is_notice(incident) { archive.record_rise(link, price) }
     }
 
-    if not is_notice(incident) { archive.revise(incident.tick, change) }
+    if not is_notice(incident) { archive.record_change(incident.tick, change) }
   }
 
   for build in Set.of(incidents.map(incident => incident.tick) + [0]) {

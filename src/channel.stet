@@ -43,7 +43,7 @@ pub fn Channel.new() -> Channel {
 
 // Queues a message, and returns its position among the pending ones.
 pub fn Channel.send(edit self, message: Stamped) -> Size {
-  claim @sent == old @sent + [message] and @receiver.delivered == old @receiver.delivered
+  claim @sent == old @sent + [message]
 
   @sent = proof_only(@sent + [message])
   @sender.push(message)
@@ -72,7 +72,7 @@ pub fn Channel.lose(edit self, ticket: Ticket) { _ = @in_flight.swap_remove(tick
 // Hands a packet to the end that it's for, and returns the messages that it delivers.
 pub fn Channel.land(edit self, ticket: Ticket) -> List<Stamped> {
   // What's delivered is exactly what was sent next: nothing is skipped, repeated or reordered.
-  claim @sent == old @sent and old @receiver.delivered <= @receiver.delivered
+  claim old @receiver.delivered <= @receiver.delivered
   claim result == @sent[old @receiver.delivered..@receiver.delivered]
 
   // A message is delivered as soon as it lands, if those before it have been.

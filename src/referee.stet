@@ -68,7 +68,7 @@ pub fn Referee.new(map: Network) -> Referee {
 
 // The network has become `map`. Earlier builds may still be going on, and each is still held to the
 // cheapest forest of its own time.
-pub fn Referee.revise(edit self, map: Network, now: Build) {
+pub fn Referee.begin_build(edit self, map: Network, now: Build) {
   require now > @latest
   claim @knows(map)
   claim every link: Link {
@@ -128,13 +128,13 @@ spec fn covers(past: Map<Link, List<Term>>, link: Link, build: Build) -> Bool {
 
 // This is for any change but a notice.
 pub fn Referee.witness_change(edit self, tick: Tick, change: Change) {
-  @archive.revise(tick, change)
+  @archive.record_change(tick, change)
 }
 
 // A repeat is left out, since it gives `approves` no reason to let a choice off.
 pub fn Referee.witness_notice(edit self, link: Link, notice: Notice) {
   if notice.price == link.price { return }
-  @archive.raise(link, notice.price)
+  @archive.record_rise(link, notice.price)
   @rises.get_or_insert(link.ends(), Peaks()).add(notice)
 }
 

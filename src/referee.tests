@@ -48,8 +48,8 @@ fn repriced() -> Network { prices.parse("1 2 5\n0 2 9\n0 1 5\n3") }
 
 test "each build is held to the cheapest forest of its own time" {
   var referee = triangle()
-  referee.revise(repriced(), 10)
-  referee.revise(triangle_map(), 20)
+  referee.begin_build(repriced(), 10)
+  referee.begin_build(triangle_map(), 20)
   build = each(0, 10, 20)
   expect referee.allows(first, build)
   expect referee.allows(second, build) == (build != 10)
@@ -59,7 +59,7 @@ test "each build is held to the cheapest forest of its own time" {
 test "an earlier build's link stays, at its new price, until it's cut or an end starts over" {
   var referee = triangle()
   referee.witness_choice(second, 0, 0)
-  referee.revise(repriced(), 10)
+  referee.begin_build(repriced(), 10)
   progress = [Progress.outdated; 4]
   expect referee.final_links(repriced(), [0; 4], progress) == [Link { price: 9, low: 0, high: 2 }]
   expect referee.final_links(repriced(), [0, 0, 10, 0], progress) == []
@@ -71,7 +71,7 @@ test "the referee stops a left-over link at a site that's up to date, or that cl
   sim.allow_panics(2)
   var referee = triangle()
   for link in [first, second] { referee.witness_choice(link, 0, link.low) }
-  referee.revise(repriced(), 10)
+  referee.begin_build(repriced(), 10)
   expect tasks.isolated(
     () => referee.final_links(repriced(), [0; 4], [Progress.building; 4])
   ) fails tasks.StopReport { .. }
@@ -121,7 +121,7 @@ test "a site may let a newcomer in at the old price, once the newcomer has chose
 
 test "repeating a link that a later build has chosen doesn't let it into an earlier one" {
   var referee = triangle()
-  referee.revise(repriced(), 10)
+  referee.begin_build(repriced(), 10)
   referee.witness_choice(third, 10, 1)
   referee.witness_notice(third, Notice { tick: 20, price: 5 })
   expect not referee.approves(third, 0)

@@ -120,15 +120,15 @@ pub fn run(map: Network, incidents: [Incident], conditions: Conditions) -> Outco
 
   claim if not result.is_down.has(true) { result.is_finished() }
 
-  var world = World(map, incidents, conditions), judge = Referee(world.map)
+  var world = World(map, incidents, conditions), referee = Referee(world.map)
   while world.transport.next_news() is some(news) {
-    invariant judge.knows(world.map) and world.map.numbers == map.numbers
+    invariant referee.knows(world.map) and world.map.numbers == map.numbers
 
-    world.follow(news, edit judge)
+    world.follow(news, edit referee)
   }
 
   if incidents.last() is some(last) and not world.pending.is_empty() {
-    world.update_map(last.tick, edit judge)
+    world.update_map(last.tick, edit referee)
   }
 
   // These come from the script, so a line that the run missed can't excuse a wrong tree or a stall.
@@ -139,16 +139,16 @@ pub fn run(map: Network, incidents: [Incident], conditions: Conditions) -> Outco
 
   builds = world.stations.map(station => station.build)
   due = List<Build>.filled_by(builds.size, site => world.unheard.get(site) else builds[site])
-  changed_at = last_changes(incidents, judge.cheapest.parts, due)
+  changed_at = last_changes(incidents, referee.cheapest.parts, due)
   is_outdated = List.filled_by(builds.size, site => builds[site] < changed_at[site])
   finished_at = world.finish_times(incidents, is_outdated)
   is_finished = finished_at.map(time => time is not none)
   progress = List.filled_by(builds.size, site => progress_of(is_finished[site], is_outdated[site]))
-  judge.check_stalls(is_finished, is_down)
+  referee.check_stalls(is_finished, is_down)
   Outcome {
     history: world.history,
-    links: judge.final_links(world.map, builds, progress),
-    parts: judge.cheapest.parts,
+    links: referee.final_links(world.map, builds, progress),
+    parts: referee.cheapest.parts,
     finished_at,
     is_down,
     traffic: world.transport.traffic,
@@ -232,12 +232,12 @@ fn World.new(listed: Network, incidents: [Incident], conditions: Conditions) -> 
   }
 }
 
-fn World.follow(edit self, news: News, edit judge: Referee) {
-  proved require judge.knows(@map)
-  claim judge.knows(@map)
+fn World.follow(edit self, news: News, edit referee: Referee) {
+  proved require referee.knows(@map)
+  claim referee.knows(@map)
 
   match news {
-    :started(site) => @wake(site, edit judge)
+    :started(site) => @wake(site, edit referee)
     :crashed(site) => @record(:crash(site))
     :recovered(site) => {
       @record(:recovery(site))
@@ -246,25 +246,25 @@ fn World.follow(edit self, news: News, edit judge: Referee) {
       }
 
       match @unheard.get(site) {
-        none => @wake(site, edit judge)  // It may have been down from the start.
-        some(tick) => if tick < @transport.now() { @tell(site, edit judge) }
+        none => @wake(site, edit referee)  // It may have been down from the start.
+        some(tick) => if tick < @transport.now() { @tell(site, edit referee) }
       }
     }
-    :changed(tick, change) => @note(tick, change, edit judge)
-    :settled(tick) => @settle(tick, edit judge)
+    :changed(tick, change) => @note(tick, change, edit referee)
+    :settled(tick) => @settle(tick, edit referee)
     :delivered(site, edge, batch) => for stamped in batch {
-      @deliver(site, edge, stamped, edit judge)
+      @deliver(site, edge, stamped, edit referee)
     }
   }
 }
 
 // A change goes in the history at once, but its ends are told only when the tick is settled.
-fn World.note(edit self, tick: agenda.Tick, change: Change, edit judge: Referee) {
+fn World.note(edit self, tick: agenda.Tick, change: Change, edit referee: Referee) {
   // Any link's repeat, or a spare link's rise, gets its line in the history, and calls on no site
   // to start over.
   claim if change is :reprice(link, price)
       and link.high < old @stations.size
-      and (price == link.price or (price > link.price and (old self).is_spare(link, old judge))) {
+      and (price == link.price or (price > link.price and (old self).is_spare(link, old referee))) {
     @history.size == old @history.size + 1
       and @transport.traffic == (old @transport).traffic
       and @unheard == old @unheard
@@ -275,32 +275,32 @@ fn World.note(edit self, tick: agenda.Tick, change: Change, edit judge: Referee)
   for site in change.ends() { @finished_at[site] = none }
   if tick == 0 { return }
   @pending.push(change)
-  if change is :reprice(link, price) and @is_notice(link, price, judge) {
-    return @give_notice(link, Notice { tick, price }, edit judge)
+  if change is :reprice(link, price) and @is_notice(link, price, referee) {
+    return @give_notice(link, Notice { tick, price }, edit referee)
   }
 
-  judge.witness_change(tick, change)
+  referee.witness_change(tick, change)
   @rebuild_ends.extend(change.ends())
   for site in change.ends() { @unheard[site] = tick }
   for link in change.severed() {
-    judge.witness_cut(link)
+    referee.witness_cut(link)
     @drop_link(link)
   }
 }
 
-fn World.is_notice(self, link: Link, price: Price, judge: Referee) -> Bool {
-  price == link.price or (price > link.price and @is_spare(link, judge))
+fn World.is_notice(self, link: Link, price: Price, referee: Referee) -> Bool {
+  price == link.price or (price > link.price and @is_spare(link, referee))
 }
 
 // This goes only by the choices that the link's own ends have announced.
-fn World.is_spare(self, link: Link, judge: Referee) -> Bool {
-  not judge.is_chosen_in(link, max(@stations[link.low].build, @stations[link.high].build))
+fn World.is_spare(self, link: Link, referee: Referee) -> Bool {
+  not referee.is_chosen_in(link, max(@stations[link.low].build, @stations[link.high].build))
 }
 
 // The price is left at both ends now, so that one that's down finds it before it next acts.
-fn World.give_notice(edit self, link: Link, notice: Notice, edit judge: Referee) {
+fn World.give_notice(edit self, link: Link, notice: Notice, edit referee: Referee) {
   if @own_links.is_empty() { @own_links = links_by_site(@map) }
-  judge.witness_notice(link, notice)
+  referee.witness_notice(link, notice)
   for site in [link.low, link.high] {
     @stations[site].take_notice(link, notice)
     @unheard_notices[site] = notice.tick
@@ -309,18 +309,18 @@ fn World.give_notice(edit self, link: Link, notice: Notice, edit judge: Referee)
 }
 
 // All of a tick's changes are made together, so that they share one build.
-fn World.settle(edit self, tick: agenda.Tick, edit judge: Referee) {
-  proved require judge.knows(@map)
-  claim judge.knows(@map)
+fn World.settle(edit self, tick: agenda.Tick, edit referee: Referee) {
+  proved require referee.knows(@map)
+  claim referee.knows(@map)
 
   // Notices alone cost no message and no drop.
   claim if (old @rebuild_ends).is_empty() {
     @history == old @history and @transport.traffic == (old @transport).traffic
   }
 
-  if not @rebuild_ends.is_empty() { @update_map(tick, edit judge) }
+  if not @rebuild_ends.is_empty() { @update_map(tick, edit referee) }
   for site in replace(edit @rebuild_ends, []) {
-    if not @transport.is_down[site] { @tell(site, edit judge) }
+    if not @transport.is_down[site] { @tell(site, edit referee) }
   }
 
   for site in replace(edit @notice_ends, []) {
@@ -331,8 +331,8 @@ fn World.settle(edit self, tick: agenda.Tick, edit judge: Referee) {
 }
 
 // This takes a pass over the whole network, so notices alone wait for the end of the run.
-fn World.update_map(edit self, tick: agenda.Tick, edit judge: Referee) {
-  claim judge.knows(@map)
+fn World.update_map(edit self, tick: agenda.Tick, edit referee: Referee) {
+  claim referee.knows(@map)
 
   batch = replace(edit @pending, [])
   map = changes.apply(@map, batch)
@@ -356,7 +356,7 @@ fn World.update_map(edit self, tick: agenda.Tick, edit judge: Referee) {
     board.fit(site, own_links[site], station.node.state.links)
   }
 
-  judge.revise(map, tick)
+  referee.begin_build(map, tick)
   @transport.rewire(map, batch.flat_map(change => change.severed()))
   @map = map
   @own_links = own_links
@@ -364,25 +364,25 @@ fn World.update_map(edit self, tick: agenda.Tick, edit judge: Referee) {
 }
 
 // A site joins the build of its latest change, however late it hears, and doesn't begin another.
-fn World.tell(edit self, site: Site, edit judge: Referee) {
+fn World.tell(edit self, site: Site, edit referee: Referee) {
   tick = @unheard.swap_remove(site) else return
   actions = @stations[site].start_over(tick, @own_links[site])
   @board.fit(site, @own_links[site], @stations[site].node.state.links)
   @give_up_links(site)
-  @perform(site, actions, edit judge)
+  @perform(site, actions, edit referee)
 }
 
-fn World.wake(edit self, site: Site, edit judge: Referee) {
+fn World.wake(edit self, site: Site, edit referee: Referee) {
   has_notices = not @stations[site].notices.is_empty()
   actions = @stations[site].wake()
   if has_notices {
     @board.fit(site, @own_links[site], @stations[site].node.state.links)
   }
 
-  @perform(site, actions, edit judge)
+  @perform(site, actions, edit referee)
 }
 
-fn World.deliver(edit self, site: Site, arrival: Edge, stamped: Stamped, edit judge: Referee) {
+fn World.deliver(edit self, site: Site, arrival: Edge, stamped: Stamped, edit referee: Referee) {
   edge = @board.inward(site, arrival)
   if @stations[site].is_early_question(edge, stamped) { @early_questions += 1 }
   build = @stations[site].build
@@ -392,10 +392,10 @@ fn World.deliver(edit self, site: Site, arrival: Edge, stamped: Stamped, edit ju
     @give_up_links(site)
   }
 
-  @perform(site, actions, edit judge)
+  @perform(site, actions, edit referee)
 }
 
-fn World.perform(edit self, site: Site, actions: [Action], edit judge: Referee) {
+fn World.perform(edit self, site: Site, actions: [Action], edit referee: Referee) {
   require not @unheard.has(site)
 
   // Each message goes out from this site, and the referee hears of its choices and no others.
@@ -423,8 +423,8 @@ fn World.perform(edit self, site: Site, actions: [Action], edit judge: Referee) 
         @transport.send(site, @board.outward(site, edge), Stamped { build, message })
       :choose(edge) => {
         link = @stations[site].node.state.links[edge]
-        if not judge.approves(link, build) { judge.reconsider(link, build, site) }
-        judge.witness_choice(link, build, site)
+        if not referee.approves(link, build) { referee.reconsider(link, build, site) }
+        referee.witness_choice(link, build, site)
       }
       :merge(edge, level) => {
         link = @stations[site].node.state.links[edge]

@@ -200,14 +200,14 @@ data Step { news: News, held_before: List<Link>, held_after: List<Link> }
 
 fn steps_of(map: Network, incidents: [Incident], conditions: Conditions) -> List<Step> {
   var world = World(map, incidents, conditions)
-  var judge = Referee(world.map)
+  var referee = Referee(world.map)
   var cut_at = Map<Ends, agenda.Tick>(), held = List<Link>(), steps = List<Step>()
   while world.transport.next_news() is some(news) {
     if news is :changed(tick, change) {
       for link in change.severed() { cut_at[link.ends()] = tick }
     }
 
-    world.follow(news, edit judge)
+    world.follow(news, edit referee)
     held_before = replace(edit held, world.held_links(cut_at))
     steps.push(Step { news, held_before, held_after: held })
   }

@@ -1,5 +1,6 @@
 // Carries the sites' messages over simulated links, which lose, repeat and delay packets at random,
-// runs the timers that make a sender try again, and takes sites down and up as the script says.
+// and runs the timers that make a sender try again. It also plays the script. It takes sites down
+// and up itself, and gives each change as news, for its caller to make and then `rewire` it.
 import random
 import ./agenda { Agenda, Time }
 import ./changes { Change }
