@@ -1,5 +1,9 @@
 // The links that are chosen and not given up, and the check that those of one build never form a
 // cycle. It doesn't look at prices, so no rise can weaken it.
+//
+// This is kept apart from the simulator's Choices, for speed. A search for a cycle goes from site
+// to site, and mustn't wade through links that were given up. Choices has to remember those, since
+// a request to connect can arrive after its sender has started over.
 import ./forest { spans }
 import ./forest_proofs { adds_no_cycle, has_no_cycle, is_closed, no_way_out }
 import ./messages { Build }

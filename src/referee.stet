@@ -3,6 +3,7 @@
 import ./agenda { Tick }
 import ./archive { Archive }
 import ./changes { Change, Notice }
+import ./choices { Choices }
 import ./forest { Forest, forest_of, part_of }
 import ./forest_proofs { has_no_cycle, never_has_a_cycle }
 import ./holdings { Holdings }
@@ -22,7 +23,6 @@ pub type Referee {
   latest: Build = 0,
   since: Map<Link, Build>,  // when each of that forest's links came into it
   past: Map<Link, List<Term>> = Map(),
-  chosen: Map<Ends, Build> = Map(),  // the latest build in which each link was chosen
   holdings: Holdings,
   archive: Archive,
   rises: Map<Ends, Peaks> = Map(),
@@ -55,8 +55,6 @@ pub fn Referee.new(map: Network) -> Referee {
     every build: Build { result.allows(link, build) == forest_of(map.links).has(link) }
   }
 
-  claim result.chosen.is_empty()
-
   cheapest = forest.cheapest(map)
   Referee {
     cheapest,
@@ -77,8 +75,6 @@ pub fn Referee.begin_build(edit self, map: Network, now: Build) {
         == if build < now { (old self).allows(link, build) } else { forest_of(map.links).has(link) }
     }
   }
-
-  claim @chosen == old @chosen
 
   cheapest = forest.cheapest(map)
   since = Map.of(cheapest.links, link => (link, @since.get(link) else now))
@@ -129,6 +125,7 @@ spec fn covers(past: Map<Link, List<Term>>, link: Link, build: Build) -> Bool {
 // This is for any change but a notice.
 pub fn Referee.witness_change(edit self, tick: Tick, change: Change) {
   @archive.record_change(tick, change)
+  for link in change.severed() { @holdings.release(link.low, link.high) }
 }
 
 // A repeat is left out, since it gives `approves` no reason to let a choice off.
@@ -159,9 +156,9 @@ pub fn Referee.reconsider(edit self, link: Link, build: Build, chooser: Site) {
   if @archive.is_in_forest(link, build, chooser) { @stand_ins.add((link, build)) }
 }
 
-pub fn Referee.approves(self, link: Link, build: Build) -> Bool {
+pub fn Referee.approves(self, link: Link, build: Build, earlier: Choices) -> Bool {
   // No link is first chosen at a price that has since risen, or from outside its build's forest.
-  claim if result and not @was_chosen_since(link, build) {
+  claim if result and not earlier.was_chosen_since(link, build) {
     (@allows(link, build) or @stand_ins.has((link, build)))
       and if @rises.get(link.ends()) is some(rises) {
         every rise in rises.all { rise.tick <= build or rise.price <= link.price }
@@ -170,69 +167,46 @@ pub fn Referee.approves(self, link: Link, build: Build) -> Bool {
 
   if @raised_price(link, build) is some(price) {
     // A site that lets a newcomer in goes by the newcomer's choice, and not by its own price.
-    if @was_chosen_since(link, build) { return true }
+    if earlier.was_chosen_since(link, build) { return true }
     if price > link.price { return false }
   }
 
   @allows(link, build) or @stand_ins.has((link, build))
 }
 
-fn Referee.was_chosen_since(self, link: Link, build: Build) -> Bool {
-  @chosen.get(link.ends()) is some(latest) and latest >= build
-}
-
-pub fn Referee.witness_choice(edit self, link: Link, build: Build, chooser: Site) {
+pub fn Referee.witness_choice(
+  edit self,
+  link: Link,
+  build: Build,
+  chooser: Site,
+  earlier: Choices,
+) {
   // A wrong choice is never passed over, and a right one is never left out.
-  claim (old self).approves(link, build)
+  claim (old self).approves(link, build, earlier)
   claim if @rises.is_empty() and @stand_ins.is_empty() { (old self).allows(link, build) }
-  claim @chosen.get(link.ends()) == max(build, (old @chosen).get(link.ends()) else build)
-
-  // The referee never fills in a link for the sites, or forgets one that they chose.
-  claim every other: Ends {
-    other == link.ends() or @chosen.get(other) == (old @chosen).get(other)
-  }
 
   // Even a link that's approved is checked for a cycle.
   claim Holdings.choose(_, chooser, link, build) returned _
 
-  if not @approves(link, build) { panic("a site chose a link that isn't in the cheapest tree") }
-  @holdings.choose(chooser, link, build)
-  edit last = @chosen.get_or_insert(link.ends(), build)
-  last = max(last, build)
-}
-
-// If the link is added again, it hasn't been chosen, even if neither end was up to notice.
-pub fn Referee.witness_cut(edit self, link: Link) {
-  claim not @chosen.has(link.ends())
-  claim every other: Ends {
-    other == link.ends() or @chosen.get(other) == (old @chosen).get(other)
+  if not @approves(link, build, earlier) {
+    panic("a site chose a link that isn't in the cheapest tree")
   }
 
-  @chosen.swap_remove(link.ends())
-  @holdings.release(link.low, link.high)
-}
-
-// `build` is the later of its ends' builds, since a link is given up once either has moved on.
-pub fn Referee.is_chosen_in(self, link: Link, build: Build) -> Bool {
-  @chosen.get(link.ends()) == build
-}
-
-// `builds` has each site's build.
-fn Referee.is_chosen(self, link: Link, builds: [Build]) -> Bool {
-  @is_chosen_in(link, max(builds[link.low], builds[link.high]))
+  @holdings.choose(chooser, link, build)
 }
 
 // The links that are still chosen, cheapest first. `map` is the network as it is now.
 pub fn Referee.final_links(
   self,
   map: Network,
+  choices: Choices,
   builds: [Build],
   progress: [Progress],
 ) -> List<Link> {
   require builds.size == map.site_count(), progress.size == map.site_count()
   proved require @cheapest.links == forest_of(map.links)
   claim every link: Link {
-    result.has(link) == (map.links.has(link) and @is_chosen(link, builds))
+    result.has(link) == (map.links.has(link) and choices.is_chosen(link, builds))
   }
 
   claim has_no_cycle(result)
@@ -249,18 +223,18 @@ pub fn Referee.final_links(
   }
 
   claim if not progress.has(:outdated) {
-    result == @cheapest.links.filter(link => @is_chosen(link, builds))
+    result == @cheapest.links.filter(link => choices.is_chosen(link, builds))
   }
 
   for link in @cheapest.links {
     if (progress[link.low] == :finished or progress[link.high] == :finished)
-        and not @is_chosen(link, builds) {
+        and not choices.is_chosen(link, builds) {
       panic("a site finished before its tree was complete")
     }
   }
 
-  right = @cheapest.links.filter(link => @is_chosen(link, builds))
-  left_over = map.links.filter(link => @is_chosen(link, builds) and not @since.has(link))
+  right = @cheapest.links.filter(link => choices.is_chosen(link, builds))
+  left_over = map.links.filter(link => choices.is_chosen(link, builds) and not @since.has(link))
   proof never_has_a_cycle(map.links, right)
   if left_over.is_empty() { return right }
   if left_over.any(link => progress[link.low] != :outdated or progress[link.high] != :outdated) {

@@ -10,13 +10,19 @@ const first = Link { price: 5, low: 0, high: 1 }
 const second = Link { price: 5, low: 0, high: 2 }
 const third = Link { price: 5, low: 1, high: 2 }
 
+// Has a choice judged and then recorded, as the simulator does.
+fn Referee.choose(edit self, edit choices: Choices, link: Link, build: Build, chooser: Site) {
+  @witness_choice(link, build, chooser, choices)
+  choices.add(link, build)
+}
+
 // The final links, or none if the referee stops the run.
-fn verdict(choices: [Link], is_finished: [Bool]) -> List<Link>? {
+fn verdict(links: [Link], is_finished: [Bool]) -> List<Link>? {
   tasks.isolated(() => {
-    var referee = triangle()
-    for link in choices { referee.witness_choice(link, 0, link.low) }
+    var referee = triangle(), choices = Choices()
+    for link in links { referee.choose(edit choices, link, 0, link.low) }
     progress = is_finished.map(is_done => if is_done { Progress.finished } else { :building })
-    referee.final_links(triangle_map(), [0; 4], progress)
+    referee.final_links(triangle_map(), choices, [0; 4], progress)
   }) catch _ {
     return none
   }
@@ -57,29 +63,30 @@ test "each build is held to the cheapest forest of its own time" {
 }
 
 test "an earlier build's link stays, at its new price, until it's cut or an end starts over" {
-  var referee = triangle()
-  referee.witness_choice(second, 0, 0)
+  var referee = triangle(), choices = Choices()
+  referee.choose(edit choices, second, 0, 0)
   referee.begin_build(repriced(), 10)
   progress = [Progress.outdated; 4]
-  expect referee.final_links(repriced(), [0; 4], progress) == [Link { price: 9, low: 0, high: 2 }]
-  expect referee.final_links(repriced(), [0, 0, 10, 0], progress) == []
-  referee.witness_cut(second)
-  expect referee.final_links(repriced(), [0; 4], progress) == []
+  expect referee.final_links(repriced(), choices, [0; 4], progress)
+    == [Link { price: 9, low: 0, high: 2 }]
+  expect referee.final_links(repriced(), choices, [0, 0, 10, 0], progress) == []
+  choices.cut(second)
+  expect referee.final_links(repriced(), choices, [0; 4], progress) == []
 }
 
 test "the referee stops a left-over link at a site that's up to date, or that closes a cycle" {
   sim.allow_panics(2)
-  var referee = triangle()
-  for link in [first, second] { referee.witness_choice(link, 0, link.low) }
+  var referee = triangle(), choices = Choices()
+  for link in [first, second] { referee.choose(edit choices, link, 0, link.low) }
   referee.begin_build(repriced(), 10)
   expect tasks.isolated(
-    () => referee.final_links(repriced(), [0; 4], [Progress.building; 4])
+    () => referee.final_links(repriced(), choices, [0; 4], [Progress.building; 4])
   ) fails tasks.StopReport { .. }
 
-  referee.witness_choice(first, 10, 1)
-  referee.witness_choice(third, 10, 1)
+  referee.choose(edit choices, first, 10, 1)
+  referee.choose(edit choices, third, 10, 1)
   expect tasks.isolated(
-    () => referee.final_links(repriced(), [0, 10, 0, 0], [Progress.outdated; 4])
+    () => referee.final_links(repriced(), choices, [0, 10, 0, 0], [Progress.outdated; 4])
   ) fails tasks.StopReport { .. }
 }
 
@@ -93,8 +100,8 @@ test "after a rise, a build is held to the forest of the raised prices" {
   var referee = triangle()
   referee.witness_notice(second, Notice { tick: 10, price: 9 })
   referee.reconsider_all(0)
-  expect referee.approves(first, 0) and referee.approves(third, 0)
-  expect not referee.approves(Link { ..second, price: each(5, 9) }, 0)
+  expect referee.approves(first, 0, Choices()) and referee.approves(third, 0, Choices())
+  expect not referee.approves(Link { ..second, price: each(5, 9) }, 0, Choices())
 }
 
 test "a repeated price, or a rise from before the build, lets no other link in" {
@@ -107,35 +114,35 @@ test "a repeated price, or a rise from before the build, lets no other link in" 
   }
 
   referee.reconsider_all(20)
-  expect referee.approves(second, 20) and not referee.approves(third, 20)
+  expect referee.approves(second, 20, Choices()) and not referee.approves(third, 20, Choices())
 }
 
 test "a site may let a newcomer in at the old price, once the newcomer has chosen at the new" {
-  var referee = triangle()
+  var referee = triangle(), choices = Choices()
   for link in [second, third] { referee.witness_notice(link, Notice { tick: 10, price: 9 }) }
   referee.reconsider_all(0)
-  expect not referee.approves(second, 0)
-  referee.witness_choice(Link { ..second, price: 9 }, 0, 0)
-  expect referee.approves(second, 0)
+  expect not referee.approves(second, 0, choices)
+  referee.choose(edit choices, Link { ..second, price: 9 }, 0, 0)
+  expect referee.approves(second, 0, choices)
 }
 
 test "repeating a link that a later build has chosen doesn't let it into an earlier one" {
-  var referee = triangle()
+  var referee = triangle(), choices = Choices()
   referee.begin_build(repriced(), 10)
-  referee.witness_choice(third, 10, 1)
+  referee.choose(edit choices, third, 10, 1)
   referee.witness_notice(third, Notice { tick: 20, price: 5 })
-  expect not referee.approves(third, 0)
+  expect not referee.approves(third, 0, choices)
 }
 
 test "the referee stops a cycle in one build, though a rise has had each of its links approved" {
   sim.allow_panics(1)
-  var referee = triangle()
-  for link in [first, second] { referee.witness_choice(link, 0, 0) }
+  var referee = triangle(), choices = Choices()
+  for link in [first, second] { referee.choose(edit choices, link, 0, 0) }
   referee.witness_notice(second, Notice { tick: 10, price: 9 })
   referee.reconsider_all(0)
-  expect referee.approves(third, 0)
+  expect referee.approves(third, 0, choices)
   expect tasks.isolated(() => {
     var trial = copy referee
-    trial.witness_choice(third, 0, 1)
+    trial.witness_choice(third, 0, 1, choices)
   }) fails tasks.StopReport { .. }
 }

@@ -1,6 +1,7 @@
 // Runs a station at each site of a network until nothing more can happen.
 import ./agenda { Time }
 import ./changes { Change, Notice }
+import ./choices { Choices }
 import ./forest { forest_of, part_of }
 import ./forest_proofs { has_no_cycle, same_parts, spans_itself }
 import ./messages { Edge, Build, Fragment, Stamped }
@@ -58,6 +59,7 @@ type World {
   rebuild_ends: List<Site> = [],     // the ends of this tick's changes, apart from notices
   notice_ends: List<Site> = [],      // the ends of this tick's notices
   own_links: List<List<Link>> = [],  // each site's links in `map`, once there has been a change
+  choices: Choices = Choices(),
   standing: Set<Ends> = Set(),
   history: List<Entry> = [],
   early_questions: Int = 0,
@@ -147,7 +149,7 @@ pub fn run(map: Network, incidents: [Incident], conditions: Conditions) -> Outco
   referee.check_stalls(is_finished, is_down)
   Outcome {
     history: world.history,
-    links: referee.final_links(world.map, builds, progress),
+    links: referee.final_links(world.map, world.choices, builds, progress),
     parts: referee.cheapest.parts,
     finished_at,
     is_down,
@@ -264,7 +266,7 @@ fn World.note(edit self, tick: agenda.Tick, change: Change, edit referee: Refere
   // to start over.
   claim if change is :reprice(link, price)
       and link.high < old @stations.size
-      and (price == link.price or (price > link.price and (old self).is_spare(link, old referee))) {
+      and (price == link.price or (price > link.price and (old self).is_spare(link))) {
     @history.size == old @history.size + 1
       and @transport.traffic == (old @transport).traffic
       and @unheard == old @unheard
@@ -275,7 +277,7 @@ fn World.note(edit self, tick: agenda.Tick, change: Change, edit referee: Refere
   for site in change.ends() { @finished_at[site] = none }
   if tick == 0 { return }
   @pending.push(change)
-  if change is :reprice(link, price) and @is_notice(link, price, referee) {
+  if change is :reprice(link, price) and @is_notice(link, price) {
     return @give_notice(link, Notice { tick, price }, edit referee)
   }
 
@@ -283,18 +285,18 @@ fn World.note(edit self, tick: agenda.Tick, change: Change, edit referee: Refere
   @rebuild_ends.extend(change.ends())
   for site in change.ends() { @unheard[site] = tick }
   for link in change.severed() {
-    referee.witness_cut(link)
+    @choices.cut(link)
     @drop_link(link)
   }
 }
 
-fn World.is_notice(self, link: Link, price: Price, referee: Referee) -> Bool {
-  price == link.price or (price > link.price and @is_spare(link, referee))
+fn World.is_notice(self, link: Link, price: Price) -> Bool {
+  price == link.price or (price > link.price and @is_spare(link))
 }
 
 // This goes only by the choices that the link's own ends have announced.
-fn World.is_spare(self, link: Link, referee: Referee) -> Bool {
-  not referee.is_chosen_in(link, max(@stations[link.low].build, @stations[link.high].build))
+fn World.is_spare(self, link: Link) -> Bool {
+  not @choices.is_chosen_in(link, max(@stations[link.low].build, @stations[link.high].build))
 }
 
 // The price is left at both ends now, so that one that's down finds it before it next acts.
@@ -398,7 +400,7 @@ fn World.deliver(edit self, site: Site, arrival: Edge, stamped: Stamped, edit re
 fn World.perform(edit self, site: Site, actions: [Action], edit referee: Referee) {
   require not @unheard.has(site)
 
-  // Each message goes out from this site, and the referee hears of its choices and no others.
+  // Each message goes out from this site, and its choices and no others are judged and recorded.
   spec links = (old @stations)[site].node.state.links
   claim every action in actions {
     match action {
@@ -407,7 +409,9 @@ fn World.perform(edit self, site: Site, actions: [Action], edit referee: Referee
         edge: (old @board).outward(site, way),
         message: Stamped { build: (old @stations)[site].build, message: said },
       ) called
-      :choose(edge) => links.get(edge) is some(own) and Referee.witness_choice(link: own) called
+      :choose(edge) => links.get(edge) is some(own)
+        and Referee.witness_choice(link: own) called
+        and Choices.add(link: own) called
       else => true
     }
   }
@@ -416,6 +420,8 @@ fn World.perform(edit self, site: Site, actions: [Action], edit referee: Referee
     any action in actions { action is :choose(edge) and links.get(edge) == link }
   }
 
+  claim before Choices.add(_, added, _) { Referee.witness_choice(link: added) returned _ }
+
   build = @stations[site].build
   for action in actions {
     match action {
@@ -423,8 +429,9 @@ fn World.perform(edit self, site: Site, actions: [Action], edit referee: Referee
         @transport.send(site, @board.outward(site, edge), Stamped { build, message })
       :choose(edge) => {
         link = @stations[site].node.state.links[edge]
-        if not referee.approves(link, build) { referee.reconsider(link, build, site) }
-        referee.witness_choice(link, build, site)
+        if not referee.approves(link, build, @choices) { referee.reconsider(link, build, site) }
+        referee.witness_choice(link, build, site, @choices)
+        @choices.add(link, build)
       }
       :merge(edge, level) => {
         link = @stations[site].node.state.links[edge]
