@@ -1,5 +1,6 @@
 import sim
 import tasks
+import ./forest { Forest }
 import ./prices
 
 // A triangle of equal prices, in which the link from 1 to 2 loses the tie, and a lone site.
@@ -28,7 +29,7 @@ fn verdict(links: [Link], is_finished: [Bool]) -> List<Link>? {
   }
 }
 
-expect triangle().cheapest == Forest { links: [first, second], parts: [0, 0, 0, 3] }
+expect triangle().forests.cheapest == Forest { links: [first, second], parts: [0, 0, 0, 3] }
 
 test "the referee allows the cheapest tree, or a start on it" {
   expect verdict([second, first, second], [true; 4]) == [first, second]
@@ -57,9 +58,9 @@ test "each build is held to the cheapest forest of its own time" {
   referee.begin_build(repriced(), 10)
   referee.begin_build(triangle_map(), 20)
   build = each(0, 10, 20)
-  expect referee.allows(first, build)
-  expect referee.allows(second, build) == (build != 10)
-  expect referee.allows(third, build) == (build == 10)
+  expect referee.forests.began_with(first, build)
+  expect referee.forests.began_with(second, build) == (build != 10)
+  expect referee.forests.began_with(third, build) == (build == 10)
 }
 
 test "an earlier build's link stays, at its new price, until it's cut or an end starts over" {
@@ -90,18 +91,23 @@ test "the referee stops a left-over link at a site that's up to date, or that cl
   ) fails tasks.StopReport { .. }
 }
 
-fn Referee.reconsider_all(edit self, build: Build) {
-  for link in [first, second, third] {
-    for price in [5, 9] { @reconsider(Link { ..link, price }, build, link.low) }
+// Whether the link's lower end may choose it, after every link has had its chance to stand in.
+fn Referee.would_approve(self, link: Link, build: Build, earlier: Choices = Choices()) -> Bool {
+  var trial = copy self
+  for other in [first, second, third] {
+    for price in [5, 9] {
+      _ = trial.forests.admits(Link { ..other, price }, build, other.low)
+    }
   }
+
+  trial.approves(link, build, link.low, earlier)
 }
 
 test "after a rise, a build is held to the forest of the raised prices" {
   var referee = triangle()
   referee.witness_notice(second, Notice { tick: 10, price: 9 })
-  referee.reconsider_all(0)
-  expect referee.approves(first, 0, Choices()) and referee.approves(third, 0, Choices())
-  expect not referee.approves(Link { ..second, price: each(5, 9) }, 0, Choices())
+  expect referee.would_approve(first, 0) and referee.would_approve(third, 0)
+  expect not referee.would_approve(Link { ..second, price: each(5, 9) }, 0)
 }
 
 test "a repeated price, or a rise from before the build, lets no other link in" {
@@ -113,17 +119,15 @@ test "a repeated price, or a rise from before the build, lets no other link in" 
     referee.witness_change(20, :reprice(Link { ..second, price: 9 }, 5))
   }
 
-  referee.reconsider_all(20)
-  expect referee.approves(second, 20, Choices()) and not referee.approves(third, 20, Choices())
+  expect referee.would_approve(second, 20) and not referee.would_approve(third, 20)
 }
 
 test "a site may let a newcomer in at the old price, once the newcomer has chosen at the new" {
   var referee = triangle(), choices = Choices()
   for link in [second, third] { referee.witness_notice(link, Notice { tick: 10, price: 9 }) }
-  referee.reconsider_all(0)
-  expect not referee.approves(second, 0, choices)
+  expect not referee.would_approve(second, 0, choices)
   referee.choose(edit choices, Link { ..second, price: 9 }, 0, 0)
-  expect referee.approves(second, 0, choices)
+  expect referee.would_approve(second, 0, choices)
 }
 
 test "repeating a link that a later build has chosen doesn't let it into an earlier one" {
@@ -131,7 +135,7 @@ test "repeating a link that a later build has chosen doesn't let it into an earl
   referee.begin_build(repriced(), 10)
   referee.choose(edit choices, third, 10, 1)
   referee.witness_notice(third, Notice { tick: 20, price: 5 })
-  expect not referee.approves(third, 0, choices)
+  expect not referee.would_approve(third, 0, choices)
 }
 
 test "the referee stops a cycle in one build, though a rise has had each of its links approved" {
@@ -139,8 +143,7 @@ test "the referee stops a cycle in one build, though a rise has had each of its 
   var referee = triangle(), choices = Choices()
   for link in [first, second] { referee.choose(edit choices, link, 0, 0) }
   referee.witness_notice(second, Notice { tick: 10, price: 9 })
-  referee.reconsider_all(0)
-  expect referee.approves(third, 0, choices)
+  expect referee.would_approve(third, 0, choices)
   expect tasks.isolated(() => {
     var trial = copy referee
     trial.witness_choice(third, 0, 1, choices)

@@ -141,7 +141,7 @@ pub fn run(map: Network, incidents: [Incident], conditions: Conditions) -> Outco
 
   builds = world.stations.map(station => station.build)
   due = List<Build>.filled_by(builds.size, site => world.unheard.get(site) else builds[site])
-  changed_at = last_changes(incidents, referee.cheapest.parts, due)
+  changed_at = last_changes(incidents, referee.forests.cheapest.parts, due)
   is_outdated = List.filled_by(builds.size, site => builds[site] < changed_at[site])
   finished_at = world.finish_times(incidents, is_outdated)
   is_finished = finished_at.map(time => time is not none)
@@ -150,7 +150,7 @@ pub fn run(map: Network, incidents: [Incident], conditions: Conditions) -> Outco
   Outcome {
     history: world.history,
     links: referee.final_links(world.map, world.choices, builds, progress),
-    parts: referee.cheapest.parts,
+    parts: referee.forests.cheapest.parts,
     finished_at,
     is_down,
     traffic: world.transport.traffic,
@@ -429,7 +429,6 @@ fn World.perform(edit self, site: Site, actions: [Action], edit referee: Referee
         @transport.send(site, @board.outward(site, edge), Stamped { build, message })
       :choose(edge) => {
         link = @stations[site].node.state.links[edge]
-        if not referee.approves(link, build, @choices) { referee.reconsider(link, build, site) }
         referee.witness_choice(link, build, site, @choices)
         @choices.add(link, build)
       }
