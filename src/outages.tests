@@ -120,15 +120,16 @@ test "a finished site that goes down holds up its part if its last word is lost"
     chain,
     () => for seed in 0..8 {
       conditions = Conditions { loss: 30, duplication: 0, max_delay: 1, seed }
-      tick = simulation.run(map, [], conditions).finished_at[1] else panic("nothing crashed")
+      :finished(tick) =
+        simulation.run(map, [], conditions).progress[1] else panic("nothing crashed")
       crash = "{tick + 1} crash 2"
-      times = simulation.run(map, script.parse(crash, map), conditions).finished_at
-      expect times[1] == tick
+      progress = simulation.run(map, script.parse(crash, map), conditions).progress
+      expect progress[1] == :finished(tick)
 
       write_file("script", crash)
       result = run_command("prices script --loss 30 --duplicate 0 --delay 1 --seed {seed}")
       _ = exit_codes.add(result.exit_code)
-      if times.has(none) {
+      if progress.any(stage => stage is not :finished(_)) {
         expect result.exit_code == 1 and not result.stdout.contains("total cost")
         expect result.stdout.contains("\nunfinished part of sites 1 2 3, with site 2 down\n")
       } else {

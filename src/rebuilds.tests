@@ -273,3 +273,10 @@ test "a chosen link is listed at its new price while both its ends are down" wit
     exit_code: 1,
   )
 }
+
+// Site 1 starts as it recovers, and finishes at once, since it's given the network with no link.
+test "even at tick 0, a site has to be up after a change to count as finished" {
+  (pair, lines) = (prices.parse("1 2 3"), "0 crash 1\n0 recover 1\n0 cut 1 2\n0 crash 1")
+  expect printed(pair, lines, perfect).contains("\nunfinished part of site 1, ")
+  expect printed(pair, "{lines}\n5 recover 1", perfect).contains("site 1, finished at tick 5\n")
+}

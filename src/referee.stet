@@ -10,10 +10,7 @@ import ./holdings { Holdings }
 import ./messages { Build }
 import ./network { Ends, Link, Network, Price, Site }
 import ./peaks { Peaks }
-
-// How far a site has got. It's outdated if it's still in a build from before its part's last
-// change.
-pub type Progress = outdated | building | finished
+import ./roster { Progress }
 
 pub type Referee {
   pub readonly forests: BuildForests,
@@ -114,10 +111,10 @@ pub fn Referee.final_links(
 
   claim has_no_cycle(result)
   claim every link in @forests.cheapest.links {
-    if progress[link.low] == :finished or progress[link.high] == :finished { result.has(link) }
+    if progress[link.low].is_done() or progress[link.high].is_done() { result.has(link) }
   }
 
-  claim if every stage in progress { stage == :finished } { result == @forests.cheapest.links }
+  claim if every stage in progress { stage.is_done() } { result == @forests.cheapest.links }
 
   // Only between outdated sites can a link be left over from an earlier build.
   claim every link in result {
@@ -130,7 +127,7 @@ pub fn Referee.final_links(
   }
 
   for link in @forests.cheapest.links {
-    if (progress[link.low] == :finished or progress[link.high] == :finished)
+    if (progress[link.low].is_done() or progress[link.high].is_done())
         and not choices.is_chosen(link, builds) {
       panic("a site finished before its tree was complete")
     }
@@ -152,11 +149,11 @@ pub fn Referee.final_links(
 }
 
 // Once nothing more can happen, a site may be unfinished only if one in its part is down.
-pub fn Referee.check_stalls(self, is_finished: [Bool], is_down: [Bool]) {
-  require is_finished.size == @forests.cheapest.parts.size,
+pub fn Referee.check_stalls(self, progress: [Progress], is_down: [Bool]) {
+  require progress.size == @forests.cheapest.parts.size,
     is_down.size == @forests.cheapest.parts.size
   claim every site, part in @forests.cheapest.parts {
-    is_finished[site]
+    progress[site].is_done()
       or any other, its_part in @forests.cheapest.parts { its_part == part and is_down[other] }
   }
 
@@ -172,6 +169,8 @@ pub fn Referee.check_stalls(self, is_finished: [Bool], is_down: [Bool]) {
   }
 
   for site, part in @forests.cheapest.parts {
-    if not is_finished[site] and not is_held_up[part] { panic("a site stalled for no reason") }
+    if not progress[site].is_done() and not is_held_up[part] {
+      panic("a site stalled for no reason")
+    }
   }
 }

@@ -22,7 +22,7 @@ fn verdict(links: [Link], is_finished: [Bool]) -> List<Link>? {
   tasks.isolated(() => {
     var referee = triangle(), choices = Choices()
     for link in links { referee.choose(edit choices, link, 0, link.low) }
-    progress = is_finished.map(is_done => if is_done { Progress.finished } else { :building })
+    progress = is_finished.map(is_done => if is_done { Progress.finished(9) } else { :building })
     referee.final_links(triangle_map(), choices, [0; 4], progress)
   }) catch _ {
     return none
@@ -44,10 +44,10 @@ test "the referee stops a wrong link, and a site that finishes too soon" {
 
 test "only a site that's down in the same part excuses a stall" {
   sim.allow_panics(1)
-  is_finished = [true, false, true, true]
-  triangle().check_stalls(is_finished, [false, false, true, false])
+  progress: List<Progress> = [:finished(9), :building, :finished(9), :finished(0)]
+  triangle().check_stalls(progress, [false, false, true, false])
   expect tasks.isolated(() => triangle()
-    .check_stalls(is_finished, [false, false, false, true])) fails tasks.StopReport { .. }
+    .check_stalls(progress, [false, false, false, true])) fails tasks.StopReport { .. }
 }
 
 // The second link is dearer here, so the third takes its place.

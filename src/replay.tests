@@ -29,7 +29,7 @@ pub fn expect_sound_history(outcome: Outcome) {
 
   var unfinished = Set<Int>()
   for site, part in outcome.parts {
-    if outcome.finished_at[site] is none { unfinished.add(part) }
+    if not outcome.progress[site].is_done() { unfinished.add(part) }
   }
 
   for link in standing.values() + outcome.links {

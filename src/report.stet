@@ -17,16 +17,16 @@ pub fn describe(map: Network, outcome: Outcome) -> Text {
   }
 
   if not outcome.history.is_empty() { text.add("\n") }
-  retired = retired_sites(outcome)
+  var retired = List<Site>()
   for part in parts_of(outcome) {
-    if part.sites is [site] and retired.has(site) { continue }
-    text.add("{describe_part(map, outcome, part)}\n")
+    if part.sites is [site] and outcome.progress[site] == :retired {
+      retired.push(site)
+    } else {
+      text.add("{describe_part(map, outcome, part)}\n")
+    }
   }
 
-  if not retired.is_empty() {
-    text.add("retired {list_sites(map, retired.keys().sorted())}\n\n")
-  }
-
+  if not retired.is_empty() { text.add("retired {list_sites(map, retired)}\n\n") }
   if outcome.is_finished() and outcome.history.any(entry => entry.milestone is :change(_)) {
     text.add("{describe_difference(map, outcome.links)}\n")
   }
@@ -125,13 +125,13 @@ spec fn groups(parts: Map<Site, Part>, lowest_of: [Site]) -> Bool {
 
 fn describe_part(map: Network, outcome: Outcome, part: Part) -> Text {
   // A part is called a tree just when every one of its sites has finished.
-  claim if every site in part.sites { outcome.has_finished(site) } {
+  claim if every site in part.sites { outcome.progress.get(site) is some(:finished(_)) } {
     result.starts_with("tree of ")
   } else {
     result.starts_with("unfinished part of ")
   }
 
-  times = part.sites.filter_map(site => outcome.finished_at[site])
+  times = part.sites.filter_map(site => outcome.progress[site].finished_at())
   is_finished = times.size == part.sites.size
   var text = if is_finished {
     last = times.max() else panic("a part has a site")
@@ -145,15 +145,6 @@ fn describe_part(map: Network, outcome: Outcome, part: Part) -> Text {
   label = if is_finished { "cost" } else { "cost so far" }
   text.add("  {label} {cost(part.links)}\n")
   text
-}
-
-fn retired_sites(outcome: Outcome) -> Set<Site> {
-  var sites = Set<Site>()
-  for entry in outcome.history {
-    if entry.milestone is :change(:retire(site, _)) { sites.add(site) }
-  }
-
-  sites
 }
 
 // The sites may never have finished the price list's backbone, so it's worked out centrally.

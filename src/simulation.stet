@@ -8,7 +8,8 @@ import ./messages { Edge, Build, Fragment, Stamped }
 import ./method { Action }
 import ./network { Ends, Link, Network, Price, Site, links_at }
 import ./node { Node }
-import ./referee { Progress, Referee }
+import ./referee { Referee }
+import ./roster { Progress, Roster }
 import ./script { Incident, changes_in, is_left_down, left_down }
 import ./station { Station }
 import ./switchboard { Switchboard }
@@ -24,25 +25,25 @@ pub type Milestone =
 
 pub data Entry { time: Time, milestone: Milestone }
 
-// This describes the final network, where a retired site is alone and counts as finished.
+// This describes the final network, where a retired site is alone.
 pub data Outcome {
   history: List<Entry>,
   links: List<Link>,         // those chosen and not given up, cheapest first
   parts: List<Site>,         // for each site, the lowest one in its part of the network
-  finished_at: List<Time?>,  // for each site, when it learned that its tree was complete
+  progress: List<Progress>,  // for each site, whether it finished, and when
   is_down: List<Bool>,       // for each site, whether the script left it down
   traffic: Traffic,
   early_questions: Int,
 }
 
-pub spec fn Outcome.has_finished(self, site: Int) -> Bool {
-  0 <= site < @finished_at.size and @finished_at[site] is not none
+pub spec fn Outcome.is_done(self, site: Int) -> Bool {
+  0 <= site < @progress.size and @progress[site] is :finished(_) | :retired
 }
 
 pub fn Outcome.is_finished(self) -> Bool {
-  claim result == every site in 0..@finished_at.size { @has_finished(site) }
+  claim result == every site in 0..@progress.size { @is_done(site) }
 
-  @finished_at.all(time => time is not none)
+  @progress.all(stage => stage.is_done())
 }
 
 type World {
@@ -50,14 +51,8 @@ type World {
   stations: List<Station>,
   transport: Transport,
   board: Switchboard = Switchboard(),
-  finished_at: List<Time?>,    // for each site, when it finished the build that it's in
+  roster: Roster,
   pending: List<Change> = [],  // not in `map` yet: this tick's changes, and any notices before them
-  // the sites that have yet to start over, and in which build
-  unheard: Map<Site, agenda.Tick> = Map(),
-  // those that have yet to learn of a notice, and its tick
-  unheard_notices: Map<Site, agenda.Tick> = Map(),
-  rebuild_ends: List<Site> = [],     // the ends of this tick's changes, apart from notices
-  notice_ends: List<Site> = [],      // the ends of this tick's notices
   own_links: List<List<Link>> = [],  // each site's links in `map`, once there has been a change
   choices: Choices = Choices(),
   standing: Set<Ends> = Set(),
@@ -71,7 +66,7 @@ type World {
   // Once a site has heard of any change, it and the transport agree on what each edge stands for.
   claim every site, station in @stations {
     station.node.state.site == site
-      and (@unheard.has(site)
+      and (@roster.must_start_over(site)
         or @board.fits(site, links_at(@map.links, site), station.node.state.links))
   }
 
@@ -83,17 +78,15 @@ pub fn run(map: Network, incidents: [Incident], conditions: Conditions) -> Outco
   // A site that has finished has all of its links in the final network's cheapest forest, and no
   // others. Only a change can leave another link chosen anywhere.
   claim every link in result.links {
-    if changes_in(incidents).is_empty()
-        or result.has_finished(link.low)
-        or result.has_finished(link.high) {
+    if changes_in(incidents).is_empty() or result.is_done(link.low) or result.is_done(link.high) {
       forest_of(links).has(link)
     }
   }
 
   claim every link in result.links { links.has(link) }
-  claim result.finished_at.size == map.site_count()
+  claim result.progress.size == map.site_count()
   claim every link in forest_of(links) {
-    if result.has_finished(link.low) or result.has_finished(link.high) { result.links.has(link) }
+    if result.is_done(link.low) or result.is_done(link.high) { result.links.has(link) }
   }
 
   claim if result.is_finished() { result.links == forest_of(links) }
@@ -116,7 +109,7 @@ pub fn run(map: Network, incidents: [Incident], conditions: Conditions) -> Outco
   claim result.is_down.size == map.site_count()
   claim every site, is_down in result.is_down { is_down == is_left_down(incidents, site) }
   claim every site, part in result.parts {
-    result.has_finished(site)
+    result.is_done(site)
       or any other, its_part in result.parts { its_part == part and result.is_down[other] }
   }
 
@@ -140,61 +133,18 @@ pub fn run(map: Network, incidents: [Incident], conditions: Conditions) -> Outco
   }
 
   builds = world.stations.map(station => station.build)
-  due = List<Build>.filled_by(builds.size, site => world.unheard.get(site) else builds[site])
-  changed_at = last_changes(incidents, referee.forests.cheapest.parts, due)
-  is_outdated = List.filled_by(builds.size, site => builds[site] < changed_at[site])
-  finished_at = world.finish_times(incidents, is_outdated)
-  is_finished = finished_at.map(time => time is not none)
-  progress = List.filled_by(builds.size, site => progress_of(is_finished[site], is_outdated[site]))
-  referee.check_stalls(is_finished, is_down)
+  parts = referee.forests.cheapest.parts
+  progress = world.roster.progress(incidents, parts, builds)
+  referee.check_stalls(progress, is_down)
   Outcome {
     history: world.history,
     links: referee.final_links(world.map, world.choices, builds, progress),
-    parts: referee.forests.cheapest.parts,
-    finished_at,
+    parts,
+    progress,
     is_down,
     traffic: world.transport.traffic,
     early_questions: world.early_questions,
   }
-}
-
-// A site hasn't really finished if a later build has been called for in its part.
-fn World.finish_times(self, incidents: [Incident], is_outdated: [Bool]) -> List<Time?> {
-  var times = copy @finished_at
-  for site, is_behind in is_outdated {
-    if is_behind { times[site] = none }
-  }
-
-  for incident in incidents {
-    if incident.what is :change(:retire(site, _)) { times[site] = incident.tick }
-  }
-
-  times
-}
-
-table progress_of(is_finished: Bool, is_outdated: Bool) -> Progress {
-  true  | _     => :finished
-  false | true  => :outdated
-  false | false => :building
-}
-
-// For each site, the tick of the last change to a link of any site in its part, or else 0. `due`
-// has the build that each site is in or has yet to start, and a later notice doesn't count.
-fn last_changes(incidents: [Incident], parts: [Site], due: [Build]) -> List<agenda.Tick> {
-  claim result.size == parts.size
-  claim if changes_in(incidents).is_empty() {
-    every tick in result { tick == 0 }
-  }
-
-  var latest = List<agenda.Tick>.filled(parts.size, 0)
-  for incident in incidents {
-    :change(change) = incident.what else continue
-    for site in change.ends() {
-      if incident.tick <= due[site] { latest[parts[site]] = incident.tick }
-    }
-  }
-
-  parts.map(part => latest[part])
 }
 
 pub fn nodes_for(map: Network) -> List<Node> {
@@ -229,7 +179,7 @@ fn World.new(listed: Network, incidents: [Incident], conditions: Conditions) -> 
   World {
     stations: nodes_for(map).map(node => Station(node)),
     transport: Transport(map, incidents, conditions),
-    finished_at: List.filled(map.site_count(), none),
+    roster: Roster(map.site_count()),
     map,
   }
 }
@@ -243,14 +193,9 @@ fn World.follow(edit self, news: News, edit referee: Referee) {
     :crashed(site) => @record(:crash(site))
     :recovered(site) => {
       @record(:recovery(site))
-      if @unheard_notices.get(site) is some(tick) and tick < @transport.now() {
-        @unheard_notices.swap_remove(site)
-      }
-
-      match @unheard.get(site) {
-        none => @wake(site, edit referee)  // It may have been down from the start.
-        some(tick) => if tick < @transport.now() { @tell(site, edit referee) }
-      }
+      if @roster.awaits_settling(site) { return }
+      @catch_up(site, edit referee)
+      @wake(site, edit referee)  // It may have been down from the start.
     }
     :changed(tick, change) => @note(tick, change, edit referee)
     :settled(tick) => @settle(tick, edit referee)
@@ -269,21 +214,24 @@ fn World.note(edit self, tick: agenda.Tick, change: Change, edit referee: Refere
       and (price == link.price or (price > link.price and (old self).is_spare(link))) {
     @history.size == old @history.size + 1
       and @transport.traffic == (old @transport).traffic
-      and @unheard == old @unheard
-      and @rebuild_ends == old @rebuild_ends
+      and @roster.rebuilders == (old @roster).rebuilders
+      and every site: Site { @roster.due_build(site) == (old @roster).due_build(site) }
   }
 
   @record(:change(change))
-  for site in change.ends() { @finished_at[site] = none }
-  if tick == 0 { return }
+  if tick == 0 {
+    // The sites were given the network with this change made, so there's nothing to learn.
+    for site in change.ends() { @roster.unfinish(site) }
+    return
+  }
+
   @pending.push(change)
   if change is :reprice(link, price) and @is_notice(link, price) {
     return @give_notice(link, Notice { tick, price }, edit referee)
   }
 
   referee.witness_change(tick, change)
-  @rebuild_ends.extend(change.ends())
-  for site in change.ends() { @unheard[site] = tick }
+  for site in change.ends() { @roster.post_change(site, tick) }
   for link in change.severed() {
     @choices.cut(link)
     @drop_link(link)
@@ -305,8 +253,7 @@ fn World.give_notice(edit self, link: Link, notice: Notice, edit referee: Refere
   referee.witness_notice(link, notice)
   for site in [link.low, link.high] {
     @stations[site].take_notice(link, notice)
-    @unheard_notices[site] = notice.tick
-    @notice_ends.push(site)
+    @roster.post_notice(site, notice.tick)
   }
 }
 
@@ -316,19 +263,13 @@ fn World.settle(edit self, tick: agenda.Tick, edit referee: Referee) {
   claim referee.knows(@map)
 
   // Notices alone cost no message and no drop.
-  claim if (old @rebuild_ends).is_empty() {
+  claim if (old @roster).rebuilders.is_empty() {
     @history == old @history and @transport.traffic == (old @transport).traffic
   }
 
-  if not @rebuild_ends.is_empty() { @update_map(tick, edit referee) }
-  for site in replace(edit @rebuild_ends, []) {
-    if not @transport.is_down[site] { @tell(site, edit referee) }
-  }
-
-  for site in replace(edit @notice_ends, []) {
-    if @transport.is_down[site] { continue }
-    @unheard_notices.swap_remove(site)
-    @note_finish(site)
+  if not @roster.rebuilders.is_empty() { @update_map(tick, edit referee) }
+  for site in @roster.settle(tick) {
+    if not @transport.is_down[site] { @catch_up(site, edit referee) }
   }
 }
 
@@ -343,13 +284,13 @@ fn World.update_map(edit self, tick: agenda.Tick, edit referee: Referee) {
   for site, station in @stations {
     invariant every other, its in @stations {
       if other < site {
-        @unheard.has(other) or board.fits(other, own_links[other], its.node.state.links)
+        @roster.must_start_over(other) or board.fits(other, own_links[other], its.node.state.links)
       } else {
         board.is_direct(other)
       }
     }
 
-    if @unheard.has(site) { continue }
+    if @roster.must_start_over(site) { continue }
     if station.notices.is_empty() and station.node.state.links == own_links[site] { continue }
     if Set.of(station.latest_links()) != Set.of(own_links[site]) {
       panic("a site's links or prices aren't the network's")
@@ -365,10 +306,9 @@ fn World.update_map(edit self, tick: agenda.Tick, edit referee: Referee) {
   @board = board
 }
 
-// A site joins the build of its latest change, however late it hears, and doesn't begin another.
-fn World.tell(edit self, site: Site, edit referee: Referee) {
-  tick = @unheard.swap_remove(site) else return
-  actions = @stations[site].start_over(tick, @own_links[site])
+fn World.catch_up(edit self, site: Site, edit referee: Referee) {
+  build = @roster.catch_up(site) else return @note_finish(site)
+  actions = @stations[site].start_over(build, @own_links[site])
   @board.fit(site, @own_links[site], @stations[site].node.state.links)
   @give_up_links(site)
   @perform(site, actions, edit referee)
@@ -398,7 +338,7 @@ fn World.deliver(edit self, site: Site, arrival: Edge, stamped: Stamped, edit re
 }
 
 fn World.perform(edit self, site: Site, actions: [Action], edit referee: Referee) {
-  require not @unheard.has(site)
+  require not @roster.must_start_over(site)
 
   // Each message goes out from this site, and its choices and no others are judged and recorded.
   spec links = (old @stations)[site].node.state.links
@@ -447,10 +387,7 @@ fn World.perform(edit self, site: Site, actions: [Action], edit referee: Referee
 }
 
 fn World.note_finish(edit self, site: Site) {
-  if @unheard_notices.has(site) { return }
-  if @stations[site].node.is_finished() and @finished_at[site] is none {
-    @finished_at[site] = @transport.now()
-  }
+  if @stations[site].node.is_finished() { @roster.finish(site, @transport.now()) }
 }
 
 // A request to connect may arrive after its sender has started over, and so given the link up.
@@ -462,7 +399,7 @@ fn World.stand(edit self, link: Link, milestone: Milestone) {
 
 // The site has just started over.
 fn World.give_up_links(edit self, site: Site) {
-  @finished_at[site] = none
+  @roster.unfinish(site)
   for link in copy @stations[site].node.state.links { @drop_link(link) }
 }
 

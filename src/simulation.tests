@@ -9,7 +9,7 @@ import ./samples {
 const rough = Conditions { loss: 30, duplication: 20, max_delay: 20, seed: 1 }
 
 fn expect_cheapest(map: Network, outcome: Outcome) {
-  expect outcome.finished_at.all(time => time is not none)
+  expect outcome.progress.all(stage => stage is :finished(_))
   expect outcome.links == model_forest(map.site_count(), map.links)
 
   // Each link of the tree comes from exactly one merge or join.
@@ -125,7 +125,7 @@ test "a site that stays down holds up only its own part" (seed: Int, tick: u8) {
   model = model_forest(map.site_count(), map.links)
   expect outcome.links.all(link => model.has(link))
   for site, part in outcome.parts {
-    expect part == outcome.parts[victim] or outcome.finished_at[site] is not none
+    expect part == outcome.parts[victim] or outcome.progress[site] is :finished(_)
   }
 }
 
@@ -146,7 +146,7 @@ test "a script that's cut short holds up only the parts where it leaves a site d
 
   for site, part in outcome.parts {
     expect outcome.is_down[site] == down.has(site)
-    expect outcome.finished_at[site] is not none or down.any(other => outcome.parts[other] == part)
+    expect outcome.progress[site] is :finished(_) or down.any(other => outcome.parts[other] == part)
   }
 }
 
@@ -154,7 +154,7 @@ test "an outage may last as long as a script can say" {
   map = prices.parse("0 1 1\n1 2 2")
   outcome = run(map, script.parse("0 crash 1\n9223372036854775807 recover 1", map), rough)
   expect_cheapest(map, outcome)
-  expect outcome.finished_at.all(time => time is some(tick) and tick > Int.max_value())
+  expect outcome.progress.all(stage => stage is :finished(tick) and tick > Int.max_value())
 }
 
 test "whenever changes come, each part with no site down finishes with the model's tree" (
@@ -166,10 +166,11 @@ test "whenever changes come, each part with no site down finishes with the model
     story = random_script(edit rng, map)
     outcome = run(map, story.incidents, Conditions { ..rough, max_delay: rng.between(1, 9), seed })
     model = model_forest(map.site_count(), story.links)
+    for site, stage in outcome.progress { expect (stage == :retired) == story.retired.has(site) }
     for part in Set.of(outcome.parts) {
       sites =
         List.filled_by(map.site_count(), site => site).filter(site => outcome.parts[site] == part)
-      if sites.all(site => outcome.finished_at[site] is not none) {
+      if sites.all(site => outcome.progress[site].is_done()) {
         expect outcome.links.filter(link => sites.has(link.low))
           == model.filter(link => sites.has(link.low))
       } else {
@@ -266,7 +267,7 @@ test "a site counts as finished only since its part's last change, or a notice o
         ends.any(end => outcome.parts[end] == part)
       }
 
-      if is_touched and outcome.finished_at[site] is some(time) { expect time >= incident.tick }
+      if is_touched and outcome.progress[site] is :finished(time) { expect time >= incident.tick }
     }
   }
 }
