@@ -1,11 +1,11 @@
 // Reads a script of crashes, recoveries and changes to the network.
+import ./agenda { Tick }
 import ./changes { Change }
 import ./input { BadLine, whole_number }
 import ./network { Link, Network, Price, Site, SiteNumber, find_site, link_between }
-import ./agenda
 
 pub type Happening = crash(Site) | recover(Site) | change(Change)
-pub data Incident { tick: agenda.Tick, what: Happening }
+pub data Incident { tick: Tick, what: Happening }
 
 // The last that the script does to this site is to crash it.
 pub spec fn is_left_down(incidents: [Incident], site: Int) -> Bool {
@@ -53,7 +53,7 @@ type Request =
   | cut(Site, Site)
   | retire(Site)
 
-data Line { number: Int, tick: agenda.Tick, request: Request }
+data Line { number: Int, tick: Tick, request: Request }
 
 // Returns the incidents in order of time. Those at the same tick keep the order of their lines.
 pub fn parse(text: Str, map: Network) -> List<Incident> {

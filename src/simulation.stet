@@ -1,5 +1,5 @@
 // Runs a station at each site of a network until nothing more can happen.
-import ./agenda { Time }
+import ./agenda { Tick, Time }
 import ./changes { Change, Notice }
 import ./choices { Choices }
 import ./forest { forest_of, part_of }
@@ -206,7 +206,7 @@ fn World.follow(edit self, news: News, edit referee: Referee) {
 }
 
 // A change goes in the history at once, but its ends are told only when the tick is settled.
-fn World.note(edit self, tick: agenda.Tick, change: Change, edit referee: Referee) {
+fn World.note(edit self, tick: Tick, change: Change, edit referee: Referee) {
   // Any link's repeat, or a spare link's rise, gets its line in the history, and calls on no site
   // to start over.
   claim if change is :reprice(link, price)
@@ -258,7 +258,7 @@ fn World.give_notice(edit self, link: Link, notice: Notice, edit referee: Refere
 }
 
 // All of a tick's changes are made together, so that they share one build.
-fn World.settle(edit self, tick: agenda.Tick, edit referee: Referee) {
+fn World.settle(edit self, tick: Tick, edit referee: Referee) {
   proved require referee.knows(@map)
   claim referee.knows(@map)
 
@@ -274,7 +274,7 @@ fn World.settle(edit self, tick: agenda.Tick, edit referee: Referee) {
 }
 
 // This takes a pass over the whole network, so notices alone wait for the end of the run.
-fn World.update_map(edit self, tick: agenda.Tick, edit referee: Referee) {
+fn World.update_map(edit self, tick: Tick, edit referee: Referee) {
   claim referee.knows(@map)
 
   batch = replace(edit @pending, [])

@@ -182,7 +182,7 @@ test "whenever changes come, each part with no site down finishes with the model
 
 // Read from the sites themselves: the links that one end holds, unless the other end has moved on
 // to a later build, or the link was cut after that build began.
-fn World.held_links(self, cut_at: Map<Ends, agenda.Tick>) -> List<Link> {
+fn World.held_links(self, cut_at: Map<Ends, Tick>) -> List<Link> {
   var held = Map<Ends, Link>()  // The two ends may have it at different prices.
   for site, station in @stations {
     for edge, link in station.node.state.links {
@@ -202,7 +202,7 @@ data Step { news: News, held_before: List<Link>, held_after: List<Link> }
 fn steps_of(map: Network, incidents: [Incident], conditions: Conditions) -> List<Step> {
   var world = World(map, incidents, conditions)
   var referee = Referee(world.map)
-  var cut_at = Map<Ends, agenda.Tick>(), held = List<Link>(), steps = List<Step>()
+  var cut_at = Map<Ends, Tick>(), held = List<Link>(), steps = List<Step>()
   while world.transport.next_news() is some(news) {
     if news is :changed(tick, change) {
       for link in change.severed() { cut_at[link.ends()] = tick }

@@ -2,7 +2,7 @@
 // and runs the timers that make a sender try again. It also plays the script. It takes sites down
 // and up itself, and gives each change as news, for its caller to make and then `rewire` it.
 import random
-import ./agenda { Agenda, Time }
+import ./agenda { Agenda, Tick, Time }
 import ./changes { Change }
 import ./channel { Channel, Ticket }
 import ./messages { Edge, Stamped }
@@ -34,20 +34,15 @@ type LaneId = Size
 
 fn opposite(lane: LaneId) -> LaneId { lane ^ 1 }
 
-type Event =
-  | start(Site)
-  | incident(at: Size)
-  | settle(agenda.Tick)
-  | land(LaneId, Ticket)
-  | retry(LaneId)
+type Event = start(Site) | incident(at: Size) | settle(Tick) | land(LaneId, Ticket) | retry(LaneId)
 
 // Something that has happened at a site, or to the network.
 pub type News =
   | started(Site)
   | crashed(Site)
   | recovered(Site)
-  | changed(agenda.Tick, Change)
-  | settled(agenda.Tick)                  // the script has no more lines for this tick
+  | changed(Tick, Change)
+  | settled(Tick)                         // the script has no more lines for this tick
   | delivered(Site, Edge, List<Stamped>)  // in the order that they were sent
 
 pub type Transport {
@@ -58,8 +53,7 @@ pub type Transport {
   lanes: List<Lane>,
   first_lanes: Map<Ends, LaneId>,  // for each link, the lane from its lower end
   outgoing: List<List<LaneId>>,    // for each site, by edge
-  // for each site, when the script will next crash or recover it
-  upcoming: List<Deque<agenda.Tick>>,
+  upcoming: List<Deque<Tick>>,     // for each site, when the script will next crash or recover it
   pub readonly is_down: List<Bool>,
   pub readonly traffic: Traffic = Traffic {},
   pub readonly links: ProofOnly<List<Link>>,
@@ -139,7 +133,7 @@ pub fn Transport.new(map: Network, incidents: [Incident], conditions: Conditions
   outgoing = wire(map, edit lanes, edit first_lanes)
 
   // The script is added first, so it acts before anything else at the same tick.
-  var agenda = Agenda.new<Event>(), upcoming = List.filled(map.site_count(), Deque<agenda.Tick>())
+  var agenda = Agenda.new<Event>(), upcoming = List.filled(map.site_count(), Deque<Tick>())
   for at, incident in incidents {
     agenda.add(incident.tick, :incident(at))
     if incident.what is :crash(site) | :recover(site) { upcoming[site].push_back(incident.tick) }
@@ -371,7 +365,7 @@ fn Transport.retry(edit self, lane: LaneId) {
 }
 
 // Of the tries that a sender makes from `now` on, the first that could land at `tick` or later.
-fn first_try_to_reach(tick: agenda.Tick, now: Time, max_delay: Delay) -> Time {
+fn first_try_to_reach(tick: Tick, now: Time, max_delay: Delay) -> Time {
   spec interval = 2 * max_delay + 1
   claim result >= now and (result - now) % interval == 0
   claim result + max_delay >= tick
