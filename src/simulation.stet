@@ -1,10 +1,11 @@
 // Runs a station at each site of a network until nothing more can happen.
 import ./agenda { Tick, Time }
+import ./atlas { Atlas, links_by_site }
 import ./changes { Change, Notice }
 import ./choices { Choices }
 import ./forest { forest_of, part_of }
 import ./forest_proofs { has_no_cycle, same_parts, spans_itself }
-import ./messages { Edge, Build, Fragment, Stamped }
+import ./messages { Build, Edge, Fragment, Stamped }
 import ./method { Action }
 import ./network { Ends, Link, Network, Price, Site, links_at }
 import ./node { Node }
@@ -47,27 +48,25 @@ pub fn Outcome.is_finished(self) -> Bool {
 }
 
 type World {
-  map: Network,
+  atlas: Atlas,
   stations: List<Station>,
   transport: Transport,
   board: Switchboard = Switchboard(),
   roster: Roster,
-  pending: List<Change> = [],  // not in `map` yet: this tick's changes, and any notices before them
-  own_links: List<List<Link>> = [],  // each site's links in `map`, once there has been a change
+  pending: List<Change> = [],  // not in the atlas yet: this tick's changes, and earlier notices
   choices: Choices = Choices(),
   standing: Set<Ends> = Set(),
   history: List<Entry> = [],
   early_questions: Int = 0,
 }
-  claim @transport.links == @map.links
-  claim every method { @map.numbers == (old @map).numbers }
-  claim every site, own in @own_links { own == links_at(@map.links, site) }
+  claim @transport.links == @atlas.map.links
+  claim every method { @atlas.map.numbers == (old @atlas).map.numbers }
 
   // Once a site has heard of any change, it and the transport agree on what each edge stands for.
   claim every site, station in @stations {
     station.node.state.site == site
       and (@roster.must_start_over(site)
-        or @board.fits(site, links_at(@map.links, site), station.node.state.links))
+        or @board.fits(site, links_at(@atlas.map.links, site), station.links()))
   }
 
 pub fn run(map: Network, incidents: [Incident], conditions: Conditions) -> Outcome {
@@ -115,9 +114,9 @@ pub fn run(map: Network, incidents: [Incident], conditions: Conditions) -> Outco
 
   claim if not result.is_down.has(true) { result.is_finished() }
 
-  var world = World(map, incidents, conditions), referee = Referee(world.map)
+  var world = World(map, incidents, conditions), referee = Referee(world.atlas.map)
   while world.transport.next_news() is some(news) {
-    invariant referee.knows(world.map) and world.map.numbers == map.numbers
+    invariant referee.knows(world.atlas.map) and world.atlas.map.numbers == map.numbers
 
     world.follow(news, edit referee)
   }
@@ -128,7 +127,7 @@ pub fn run(map: Network, incidents: [Incident], conditions: Conditions) -> Outco
 
   // These come from the script, so a line that the run missed can't excuse a wrong tree or a stall.
   is_down = left_down(incidents, map.site_count())
-  if world.map.links != changes.apply(map, changes_in(incidents)).links {
+  if world.atlas.map.links != changes.apply(map, changes_in(incidents)).links {
     panic("the run missed a change")
   }
 
@@ -138,7 +137,7 @@ pub fn run(map: Network, incidents: [Incident], conditions: Conditions) -> Outco
   referee.check_stalls(progress, is_down)
   Outcome {
     history: world.history,
-    links: referee.final_links(world.map, world.choices, builds, progress),
+    links: referee.final_links(world.atlas.map, world.choices, builds, progress),
     parts,
     progress,
     is_down,
@@ -158,21 +157,6 @@ pub fn nodes_for(map: Network) -> List<Node> {
   List.filled_by(map.site_count(), site => Node(site, own_links[site]))
 }
 
-fn links_by_site(map: Network) -> List<List<Link>> {
-  claim result.size == map.site_count()
-  claim every site, own in result { own == links_at(map.links, site) }
-
-  var own_links = List.filled(map.site_count(), List<Link>())
-  for at, link in map.links {
-    invariant every site, own in own_links { own == links_at(map.links[..at], site) }
-
-    own_links[link.low].push(link)
-    own_links[link.high].push(link)
-  }
-
-  own_links
-}
-
 // The changes at tick 0 come before any site starts, so they're made here and need no rebuild.
 fn World.new(listed: Network, incidents: [Incident], conditions: Conditions) -> World {
   map = changes.apply(listed, changes_in(incidents.filter(incident => incident.tick == 0)))
@@ -180,27 +164,27 @@ fn World.new(listed: Network, incidents: [Incident], conditions: Conditions) -> 
     stations: nodes_for(map).map(node => Station(node)),
     transport: Transport(map, incidents, conditions),
     roster: Roster(map.site_count()),
-    map,
+    atlas: Atlas(map),
   }
 }
 
 fn World.follow(edit self, news: News, edit referee: Referee) {
-  proved require referee.knows(@map)
-  claim referee.knows(@map)
+  proved require referee.knows(@atlas.map)
+  claim referee.knows(@atlas.map)
 
   match news {
-    :started(site) => @wake(site, edit referee)
+    :started(site) => @prompt(site, :wake, edit referee)
     :crashed(site) => @record(:crash(site))
     :recovered(site) => {
       @record(:recovery(site))
       if @roster.awaits_settling(site) { return }
-      @catch_up(site, edit referee)
-      @wake(site, edit referee)  // It may have been down from the start.
+      @prompt(site, :catch_up, edit referee)
+      @prompt(site, :wake, edit referee)  // It may have been down from the start.
     }
     :changed(tick, change) => @note(tick, change, edit referee)
     :settled(tick) => @settle(tick, edit referee)
     :delivered(site, edge, batch) => for stamped in batch {
-      @deliver(site, edge, stamped, edit referee)
+      @prompt(site, :message(edge, stamped), edit referee)
     }
   }
 }
@@ -249,7 +233,6 @@ fn World.is_spare(self, link: Link) -> Bool {
 
 // The price is left at both ends now, so that one that's down finds it before it next acts.
 fn World.give_notice(edit self, link: Link, notice: Notice, edit referee: Referee) {
-  if @own_links.is_empty() { @own_links = links_by_site(@map) }
   referee.witness_notice(link, notice)
   for site in [link.low, link.high] {
     @stations[site].take_notice(link, notice)
@@ -259,8 +242,8 @@ fn World.give_notice(edit self, link: Link, notice: Notice, edit referee: Refere
 
 // All of a tick's changes are made together, so that they share one build.
 fn World.settle(edit self, tick: Tick, edit referee: Referee) {
-  proved require referee.knows(@map)
-  claim referee.knows(@map)
+  proved require referee.knows(@atlas.map)
+  claim referee.knows(@atlas.map)
 
   // Notices alone cost no message and no drop.
   claim if (old @roster).rebuilders.is_empty() {
@@ -269,79 +252,81 @@ fn World.settle(edit self, tick: Tick, edit referee: Referee) {
 
   if not @roster.rebuilders.is_empty() { @update_map(tick, edit referee) }
   for site in @roster.settle(tick) {
-    if not @transport.is_down[site] { @catch_up(site, edit referee) }
+    if not @transport.is_down[site] { @prompt(site, :catch_up, edit referee) }
   }
 }
 
 // This takes a pass over the whole network, so notices alone wait for the end of the run.
 fn World.update_map(edit self, tick: Tick, edit referee: Referee) {
-  claim referee.knows(@map)
+  claim referee.knows(@atlas.map)
 
   batch = replace(edit @pending, [])
-  map = changes.apply(@map, batch)
+  map = changes.apply(@atlas.map, batch)
   own_links = links_by_site(map)
   var board = Switchboard()
   for site, station in @stations {
     invariant every other, its in @stations {
       if other < site {
-        @roster.must_start_over(other) or board.fits(other, own_links[other], its.node.state.links)
+        @roster.must_start_over(other) or board.fits(other, own_links[other], its.links())
       } else {
         board.is_direct(other)
       }
     }
 
     if @roster.must_start_over(site) { continue }
-    if station.notices.is_empty() and station.node.state.links == own_links[site] { continue }
-    if Set.of(station.latest_links()) != Set.of(own_links[site]) {
+    own = own_links[site]
+    if station.notices.is_empty() and station.links() == own { continue }
+    if Set.of(station.latest_links()) != Set.of(own) {
       panic("a site's links or prices aren't the network's")
     }
 
-    board.fit(site, own_links[site], station.node.state.links)
+    board.fit(site, own, station.links())
   }
 
   referee.begin_build(map, tick)
   @transport.rewire(map, batch.flat_map(change => change.severed()))
-  @map = map
-  @own_links = own_links
+  @atlas = Atlas(map, own_links)
   @board = board
 }
 
-fn World.catch_up(edit self, site: Site, edit referee: Referee) {
-  build = @roster.catch_up(site) else return @note_finish(site)
-  actions = @stations[site].start_over(build, @own_links[site])
-  @board.fit(site, @own_links[site], @stations[site].node.state.links)
-  @give_up_links(site)
-  @perform(site, actions, edit referee)
-}
+// What can set a site to work.
+type Prompt = wake | catch_up | message(Edge, Stamped)
 
-fn World.wake(edit self, site: Site, edit referee: Referee) {
-  has_notices = not @stations[site].notices.is_empty()
-  actions = @stations[site].wake()
-  if has_notices {
-    @board.fit(site, @own_links[site], @stations[site].node.state.links)
+// Gives a site its turn, and carries out all that it does. It's inline because every message comes
+// through here.
+inline fn World.prompt(edit self, site: Site, prompt: Prompt, edit referee: Referee) {
+  edit station = @stations[site]
+  was_in = station.build
+  wakes_to_notices = prompt is :wake and not station.notices.is_empty()
+  actions: List<Action> = match prompt {
+    :wake => station.wake()
+    :catch_up => match @roster.catch_up(site) {
+      some(build) => station.start_over(build, @atlas.own_links(site))
+      none => []
+    }
+    :message(arrival, stamped) => {
+      edge = @board.inward(site, arrival)
+      if station.is_early_question(edge, stamped) { @early_questions += 1 }
+      station.respond(edge, stamped)
+    }
   }
 
-  @perform(site, actions, edit referee)
-}
-
-fn World.deliver(edit self, site: Site, arrival: Edge, stamped: Stamped, edit referee: Referee) {
-  edge = @board.inward(site, arrival)
-  if @stations[site].is_early_question(edge, stamped) { @early_questions += 1 }
-  build = @stations[site].build
-  actions = @stations[site].respond(edge, stamped)
-  if @stations[site].build != build {
-    @board.fit(site, @own_links[site], @stations[site].node.state.links)
-    @give_up_links(site)
+  // These are the only times that a site sorts its links again, which can move them to other edges.
+  has_started_over = station.build != was_in
+  if has_started_over or wakes_to_notices {
+    @board.fit(site, @atlas.own_links(site), station.links())
   }
 
+  if has_started_over { @give_up_links(site) }
   @perform(site, actions, edit referee)
+  if @stations[site].node.is_finished() { @roster.finish(site, @transport.now()) }
 }
 
 fn World.perform(edit self, site: Site, actions: [Action], edit referee: Referee) {
   require not @roster.must_start_over(site)
 
   // Each message goes out from this site, and its choices and no others are judged and recorded.
-  spec links = (old @stations)[site].node.state.links
+  spec links = (old @stations)[site].links()
   claim every action in actions {
     match action {
       :send(way, said) => Transport.send(
@@ -368,26 +353,20 @@ fn World.perform(edit self, site: Site, actions: [Action], edit referee: Referee
       :send(edge, message) =>
         @transport.send(site, @board.outward(site, edge), Stamped { build, message })
       :choose(edge) => {
-        link = @stations[site].node.state.links[edge]
+        link = @stations[site].links()[edge]
         referee.witness_choice(link, build, site, @choices)
         @choices.add(link, build)
       }
       :merge(edge, level) => {
-        link = @stations[site].node.state.links[edge]
+        link = @stations[site].links()[edge]
         @stand(link, :merge(link, level))
       }
       :absorb(edge, level, host) => {
-        link = @stations[site].latest(@stations[site].node.state.links[edge])
+        link = @stations[site].latest(@stations[site].links()[edge])
         @stand(link, :join(link, link.other_end(site), level, host))
       }
     }
   }
-
-  @note_finish(site)
-}
-
-fn World.note_finish(edit self, site: Site) {
-  if @stations[site].node.is_finished() { @roster.finish(site, @transport.now()) }
 }
 
 // A request to connect may arrive after its sender has started over, and so given the link up.
@@ -400,7 +379,7 @@ fn World.stand(edit self, link: Link, milestone: Milestone) {
 // The site has just started over.
 fn World.give_up_links(edit self, site: Site) {
   @roster.unfinish(site)
-  for link in copy @stations[site].node.state.links { @drop_link(link) }
+  for edge in 0..@stations[site].links().size { @drop_link(@stations[site].links()[edge]) }
 }
 
 fn World.drop_link(edit self, link: Link) {

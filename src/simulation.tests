@@ -185,7 +185,7 @@ test "whenever changes come, each part with no site down finishes with the model
 fn World.held_links(self, cut_at: Map<Ends, Tick>) -> List<Link> {
   var held = Map<Ends, Link>()  // The two ends may have it at different prices.
   for site, station in @stations {
-    for edge, link in station.node.state.links {
+    for edge, link in station.links() {
       given_up_at = max(@stations[link.other_end(site)].build, cut_at.get(link.ends()) else 0)
       if station.node.state.marks[edge] == :chosen and given_up_at <= station.build {
         held[link.ends()] = link
@@ -201,7 +201,7 @@ data Step { news: News, held_before: List<Link>, held_after: List<Link> }
 
 fn steps_of(map: Network, incidents: [Incident], conditions: Conditions) -> List<Step> {
   var world = World(map, incidents, conditions)
-  var referee = Referee(world.map)
+  var referee = Referee(world.atlas.map)
   var cut_at = Map<Ends, Tick>(), held = List<Link>(), steps = List<Step>()
   while world.transport.next_news() is some(news) {
     if news is :changed(tick, change) {

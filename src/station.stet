@@ -4,7 +4,7 @@
 // message over every link, and lets any sites wake first, so a rebuild reaches the whole part with
 // no message of its own.
 import ./changes { Notice }
-import ./messages { Edge, Build, Letter, Stamped }
+import ./messages { Build, Edge, Letter, Stamped }
 import ./method { Action, keeps_marks }
 import ./network { Ends, Link, Site, in_order, is_aligned }
 import ./node { Node }
@@ -37,6 +37,9 @@ pub type Station {
   }
 
 pub fn Station.new(take node: Node) -> Station { Station { node } }
+
+// The site's links by edge, at the prices that it has in this build.
+pub fn Station.links(self) -> [Link] { @node.state.links }
 
 // Learns a link's price, and stays where it was in its build. `link` has the price from before.
 pub fn Station.take_notice(edit self, link: Link, notice: Notice) {
