@@ -108,6 +108,11 @@ pub fn Roster.progress(
 ) -> List<Progress> {
   claim result.size == parts.size
   claim if changes_in(incidents).is_empty() { not result.has(:outdated) }
+  claim every site, stage in result {
+    if stage is :finished(time) {
+      @finished_at.get(site) == some(time) and not @backlogs.has(site)
+    }
+  }
 
   // An outdated site is let off some of the referee's checks, so only a line of the script can make
   // it so. A change that's later than any build its end has been called to was only a notice.

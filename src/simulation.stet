@@ -295,6 +295,13 @@ type Prompt = wake | catch_up | message(Edge, Stamped)
 // Gives a site its turn, and carries out all that it does. It's inline because every message comes
 // through here.
 inline fn World.prompt(edit self, site: Site, prompt: Prompt, edit referee: Referee) {
+  // Catching up on notices alone costs no message and no drop.
+  claim if prompt is :catch_up and not (old @roster).must_start_over(site) {
+    @history == old @history
+      and @transport.traffic == (old @transport).traffic
+      and every other: Site { @roster.due_build(other) == (old @roster).due_build(other) }
+  }
+
   edit station = @stations[site]
   was_in = station.build
   wakes_to_notices = prompt is :wake and not station.notices.is_empty()
