@@ -29,7 +29,7 @@ pub fn Referee.new(map: Network) -> Referee {
 
 // The network has become `map`, and builds from `now` on are held to it.
 pub fn Referee.begin_build(edit self, map: Network, now: Build) {
-  claim @knows(map)
+  claim @knows(map) and BuildForests.begin_build(_, map, now) returned _
 
   @forests.begin_build(map, now)
 }
