@@ -27,7 +27,7 @@ README.md explains the terms that are used here.
 
 ### Changes
 - Changes at tick 0 are made before any site starts. At a later tick, the changed links' ends learn of them after that tick's last line, or when they recover, and are told the tick too. They then start over once. If all that an end learns of is rises and repeats, it carries on instead, or finishes again at that tick, and no other site hears of them.
-- A site ignores the messages of builds older than its own. When it starts over it gives up all its links, including any that only the other end had chosen.
+- A site that starts over gives up all its links, including any that only the other end had chosen.
 - A site that starts, or starts over, uses its latest prices, even if the build was called for before they rose. One that's in a build already takes up a raised price only for a link that's untested and keeps its place among its own.
 
 ### The report
